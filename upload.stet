@@ -1,0 +1,1 @@
+// Splits a web form upload into fields and files as it arrives.
