@@ -1,0 +1,5 @@
+// Why an upload was refused.
+pub table Problem  | message: Str {
+  not_form_data    | "the request's Content-Type isn't multipart/form-data"
+  bad_content_type | "the request's Content-Type is malformed, or has no usable boundary"
+}
