@@ -2,8 +2,22 @@
 
 must not panic
 
-import ./parameters
+import ./file_name
+import ./parameters { Parameter, blank }
 import ./problem { Problem }
+
+// What a part's headers say about it.
+pub data Part {
+  // The field's name, as the client sent it. It may be empty, and needn't be UTF-8.
+  name: List<u8>,
+  // Whether the client sent a file name, even an empty one.
+  is_file: Bool,
+  // A cleaned name for a file, which never includes a directory. A file has none if nothing usable
+  // was left, or if the user didn't choose one.
+  file_name: Text?,
+  // The value of the part's Content-Type header, as the client sent it.
+  content_type: List<u8>?,
+}
 
 // Returns the boundary string from the value of a request's Content-Type header.
 pub fn read_boundary(content_type: [u8]) -> List<u8> {
@@ -17,4 +31,65 @@ pub fn read_boundary(content_type: [u8]) -> List<u8> {
   }
 
   copy boundary
+}
+
+// Reads a part's header lines, which are separated by CR LF.
+pub fn read_part(lines: [u8]) -> Part {
+  claim if succeeds and result.file_name is some(name) { file_name.is_bare(name) }
+
+  // A line that begins with a blank continues the one above.
+  unfolded = lines.replace("\r\n ", " ").replace("\r\n\t", "\t")
+  var disposition: [u8]? = none, content_type: List<u8>? = none
+  for line in unfolded.split_bytes("\r\n") {
+    if line.is_empty() { continue }
+    (name, value) = read_line(line) else fail Problem.bad_header
+    if name.equals_no_case_ascii("content-disposition") {
+      if disposition is not none { fail Problem.bad_header }
+      disposition = value
+    } else if name.equals_no_case_ascii("content-type") {
+      if content_type is not none { fail Problem.bad_header }
+      content_type = copy value
+    }
+  }
+
+  header = disposition else fail Problem.bad_disposition
+  if not parameters.has_kind(header, "form-data") { fail Problem.bad_disposition }
+  all = parameters.parse(header, ["name", "filename", "filename*"])
+    else fail Problem.bad_disposition
+
+  Part {
+    name: copy (parameters.find(all, "name") else fail Problem.bad_disposition),
+    is_file: all.any(each => each.name.cut('*').0.equals_no_case_ascii("filename")),
+    file_name: read_file_name(all),
+    content_type,
+  }
+}
+
+// Other programs would end a line at a lone CR or LF, and C would end a name at a zero byte.
+const not_in_header = ascii_set("\r\n\u{0}")
+
+// Returns a header's name and its value.
+fn read_line(line: [u8]) -> ([u8], [u8])? {
+  (name, value) = line.cut(':')
+  if not parameters.is_token(name) or line.find_in(not_in_header) is not none { return none }
+
+  // This could be a boundary that has a colon in it, and skipping it would merge two parts.
+  if name.starts_with("--") { return none }
+  (name, (try value).trim_chars(blank))
+}
+
+fn read_file_name(all: [Parameter]) -> Text? {
+  if parameters.find(all, "filename*") is some(encoded) and decode_extended(encoded) is some(path) {
+    return file_name.clean(path)
+  }
+
+  file_name.clean(try parameters.find(all, "filename"))
+}
+
+// Decodes a value such as `UTF-8'en'caf%C3%A9` (RFC 8187). Returns none for any other charset.
+fn decode_extended(value: [u8]) -> List<u8>? {
+  (charset, rest) = value.cut('\'')
+  if not charset.equals_no_case_ascii("utf-8") { return none }
+  (_language, encoded) = (try rest).cut('\'')
+  (try encoded).percent_decode()
 }

@@ -2,4 +2,6 @@
 pub table Problem  | message: Str {
   not_form_data    | "the request's Content-Type isn't multipart/form-data"
   bad_content_type | "the request's Content-Type is malformed, or has no usable boundary"
+  bad_header       | "a part has a malformed or repeated header"
+  bad_disposition  | "a part needs a well-formed Content-Disposition of form-data, with a name"
 }
