@@ -21,6 +21,22 @@ pub type Event =
   // All of its content has been delivered.
   | part_end
 
+// What the callback answers. In every case, it has dealt with the event that it was given.
+pub type Reply =
+  | proceed
+  // Return from `push` now.
+  | pause
+  // Deliver nothing more of this part, not even its `part_end`. After that event, it's `proceed`.
+  | skip
+
+// How far a `push` got.
+pub data Progress {
+  // How many bytes of the chunk were used. That's all of them, unless there was a pause.
+  used: Size,
+  // Whether the callback asked to pause. To resume, push the bytes after the first `used`.
+  is_paused: Bool,
+}
+
 // Where the splitter is in the body.
 type State =
   | content    // Also the text before the first boundary.
@@ -54,7 +70,8 @@ export fn Splitter.new(
 
 // Reads the next chunk of the body, and calls `on_event` with what it finds. Once this has failed,
 // every later `push` and `finish` fails in the same way.
-export fn Splitter.push(edit self, chunk: [u8], on_event: fn(Event)) fails Problem {
+export fn Splitter.push(edit self, chunk: [u8], on_event: fn(Event) -> Reply) -> Progress
+    fails Problem {
   if @state is :failed(problem) { fail problem }
 
   var used = 0
@@ -65,15 +82,28 @@ export fn Splitter.push(edit self, chunk: [u8], on_event: fn(Event)) fails Probl
     }
 
     used += step.used
-    match take step.output {
-      :nothing => {}
+    reply = match take step.output {
+      :nothing => continue
       :event(event) => on_event(event)
       :released(bytes) => on_event(:content(bytes))
     }
+
+    match reply {
+      :proceed => {}
+      :pause => return Progress { used, is_paused: true }
+      :skip => @skip_part()
+    }
   }
+
+  Progress { used, is_paused: false }
 }
 
-// Call this when the body has ended. It fails with `incomplete` if there was no closing boundary.
+// Does what the reply `skip` does, for a server that decides between pushes, as it may in a pause.
+// It does nothing if no part is being delivered. Don't call it from the callback.
+export fn Splitter.skip_part(edit self) { @is_delivering = false }
+
+// Call this when the body has ended, and `push` has used all of it. It fails with `incomplete` if
+// there was no closing boundary.
 export fn Splitter.finish(self) fails Problem {
   match @state {
     :closing_line | :epilogue => {}

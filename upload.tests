@@ -17,12 +17,17 @@ fn show_event(event: Event) -> Text {
   }
 }
 
+fn record(edit shown: Text, event: Event, reply: Reply) -> Reply {
+  shown.add(show_event(event))
+  reply
+}
+
 // Shows a body's events, and then its problem if it has one.
 fn show(body: Str, chunk_size: Size, max_header_bytes: Size = 100) -> Text {
   var splitter = Splitter.new(content_type, max_header_bytes), shown = ""
   {
     for chunk in crlf(body).bytes.chunks(chunk_size) {
-      splitter.push(chunk, event => shown.add(show_event(event)))
+      _ = splitter.push(chunk, event => record(edit shown, event, :proceed))
     }
 
     splitter.finish()
@@ -85,11 +90,62 @@ test "each part's headers may be as large as the limit, and no larger" {
 }
 
 test "a splitter that has failed stays failed" {
-  var splitter = Splitter.new(content_type), events = 0
+  var splitter = Splitter.new(content_type), shown = ""
   for chunk in ["--xyz !", "", crlf("~{head("a")}~--xyz--")] {
-    expect splitter.push(chunk, _ => { events += 1 }) fails :bad_boundary_line
+    expect splitter.push(
+      chunk,
+      event => record(edit shown, event, :proceed),
+    ) fails :bad_boundary_line
   }
 
   expect splitter.finish() fails :bad_boundary_line
-  expect events == 0
+  expect shown == ""
+}
+
+// Pushes the chunks, and gives `reply` to each event that's shown as `trigger`. A pause is a `|`.
+fn show_replying(chunks: [Str], trigger: Str, reply: Reply, skips_in_pause: Bool = false) -> Text {
+  var splitter = Splitter.new(content_type), shown = ""
+  for chunk in chunks {
+    text = crlf(chunk)
+    var rest = text.bytes
+    loop {
+      progress = splitter.push(rest, event => {
+        record(edit shown, event, if show_event(event) == trigger { reply } else { :proceed })
+      })
+
+      rest = rest[progress.used..]
+      if not progress.is_paused { break }
+      shown.add("|")
+      if skips_in_pause { splitter.skip_part() }
+    }
+
+    expect rest.is_empty()
+  }
+
+  splitter.finish()
+  shown.replace("\r\n", "~")
+}
+
+// The first part's content comes in three events: "one", the bytes that were held back, and "two".
+const two_parts: [Str; 2] = [
+  "--xyz~Content-Disposition: form-data; name=a~~one~--x",
+  "two~--xyz~Content-Disposition: form-data; name=b~~three~--xyz--",
+]
+
+test "a pause comes straight after its event, and the rest follows it" {
+  expect show_replying(two_parts, "<a>", :pause) == "<a>|one~--xtwo</><b>three</>"
+  expect show_replying(two_parts, "one", :pause) == "<a>one|~--xtwo</><b>three</>"
+  expect show_replying(two_parts, "\r\n--x", :pause) == "<a>one~--x|two</><b>three</>"
+  expect show_replying(two_parts, "</>", :pause) == "<a>one~--xtwo</>|<b>three</>|"
+}
+
+test "a skip drops the rest of its own part and no more" {
+  expect show_replying(two_parts, "<a>", :skip) == "<a><b>three</>"
+  expect show_replying(two_parts, "one", :skip) == "<a>one<b>three</>"
+  expect show_replying(two_parts, "</>", :skip) == "<a>one~--xtwo</><b>three</>"
+}
+
+test "a part can be skipped during a pause" {
+  expect show_replying(two_parts, "one", :pause, true) == "<a>one|<b>three</>"
+  expect show_replying(two_parts, "</>", :pause, true) == "<a>one~--xtwo</>|<b>three</>|"
 }
