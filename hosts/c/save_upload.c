@@ -1,0 +1,166 @@
+// A small caller, which stands in for a web server. It reads a form's body from standard input,
+// prints the fields, and saves the files in a folder.
+//
+//     save_upload FOLDER CONTENT_TYPE < body
+#define _POSIX_C_SOURCE 200809L
+
+#include "upload.h"
+
+#include <errno.h>
+#include <fcntl.h>
+#include <stdio.h>
+#include <stdlib.h>
+#include <string.h>
+#include <unistd.h>
+
+// How far the upload may get ahead of the disk.
+enum { max_unsynced_bytes = 8 << 20 };
+
+typedef struct {
+  int folder;
+  FILE *file;       // The file that's being written, or NULL in a field.
+  char *file_name;  // Its name in the folder.
+  size_t file_count, unsynced_bytes;
+  bool has_failed;
+} Request;
+
+static void report(Request *request, upload_Problem problem) {
+  upload_Str message = upload_describe(problem);
+  fprintf(stderr, "save_upload: %.*s\n", (int)message.size, message.data);
+  request->has_failed = true;
+}
+
+// Removes a file that didn't arrive whole, or that couldn't be written.
+static void discard_file(Request *request) {
+  if (request->file) fclose(request->file);
+  request->file = NULL;
+  unlinkat(request->folder, request->file_name, 0);
+}
+
+static void report_errno(Request *request, const char *what) {
+  fprintf(stderr, "save_upload: %s: %s\n", what, strerror(errno));
+  request->has_failed = true;
+}
+
+static upload_Reply give_up_on_file(Request *request) {
+  report_errno(request, request->file_name);
+  discard_file(request);
+  return upload_Reply_skip;
+}
+
+static upload_Reply begin_file(Request *request, upload_Text name) {
+  // The client chose the name. A number in front keeps it from being a special one, such as
+  // .htaccess, and O_EXCL keeps it from replacing another file.
+  size_t size = name.size + 32;
+  request->file_name = realloc(request->file_name, size);
+  if (!request->file_name) abort();
+  snprintf(request->file_name, size, "%zu-%.*s", ++request->file_count, (int)name.size, name.data);
+
+  int descriptor = openat(request->folder, request->file_name, O_WRONLY | O_CREAT | O_EXCL, 0600);
+  if (descriptor < 0) {
+    report_errno(request, request->file_name);
+    return upload_Reply_skip;
+  }
+
+  request->file = fdopen(descriptor, "wb");
+  if (!request->file) abort();
+  request->unsynced_bytes = 0;
+  return upload_Reply_proceed;
+}
+
+static upload_Reply begin_part(Request *request, const upload_Part *part) {
+  if (part->file_name.is_some) return begin_file(request, part->file_name.value);
+  if (part->is_file) return upload_Reply_skip;  // A browser sends this if no file was chosen.
+  printf("%.*s = ", (int)part->name.size, (const char *)part->name.data);
+  return upload_Reply_proceed;
+}
+
+static upload_Reply write_content(Request *request, upload_Bytes bytes) {
+  if (!request->file) {
+    fwrite(bytes.data, 1, bytes.size, stdout);
+    return upload_Reply_proceed;
+  }
+
+  if (fwrite(bytes.data, 1, bytes.size, request->file) != bytes.size) return give_up_on_file(request);
+  request->unsynced_bytes += bytes.size;
+  return request->unsynced_bytes < max_unsynced_bytes ? upload_Reply_proceed : upload_Reply_pause;
+}
+
+static upload_Reply end_part(Request *request) {
+  if (request->file) {
+    bool is_written = fclose(request->file) == 0;
+    request->file = NULL;
+    if (!is_written) return give_up_on_file(request);
+    printf("saved %s", request->file_name);
+  }
+
+  putchar('\n');
+  return upload_Reply_proceed;
+}
+
+static upload_Reply on_event(void *context, const upload_Event *event) {
+  switch (event->kind) {
+    case upload_Event_part_begin: return begin_part(context, &event->part_begin);
+    case upload_Event_content: return write_content(context, event->content);
+    default: return end_part(context);
+  }
+}
+
+// Pushes one chunk, and lets the disk catch up at each pause. A server would go back to its event
+// loop there, and keep the rest of the chunk. Returns false if the upload was refused.
+static bool push_chunk(upload_Splitter *splitter, Request *request, upload_Bytes chunk) {
+  for (;;) {
+    upload_ProgressOrProblem pushed = upload_Splitter_push(splitter, chunk, on_event, request);
+    if (pushed.kind == upload_ProgressOrProblem_failed) return false;
+    if (!pushed.ok.is_paused) return true;
+
+    chunk.data += pushed.ok.used;
+    chunk.size -= pushed.ok.used;
+    request->unsynced_bytes = 0;
+    if (fflush(request->file) != 0 || fdatasync(fileno(request->file)) != 0) {
+      give_up_on_file(request);
+      upload_Splitter_skip_part(splitter);
+    }
+  }
+}
+
+static void read_body(upload_Splitter *splitter, Request *request) {
+  uint8_t buffer[1 << 16];
+  ssize_t size;
+  while ((size = read(STDIN_FILENO, buffer, sizeof buffer)) > 0) {
+    if (!push_chunk(splitter, request, (upload_Bytes){buffer, (size_t)size})) break;
+  }
+
+  if (size < 0) report_errno(request, "standard input");
+
+  // This also repeats the problem of a push that failed.
+  upload_NothingOrProblem finished = upload_Splitter_finish(splitter);
+  if (finished.kind == upload_NothingOrProblem_failed) report(request, finished.failed);
+  if (request->file) discard_file(request);
+}
+
+int main(int argc, char **argv) {
+  if (argc != 3) {
+    fputs("usage: save_upload FOLDER CONTENT_TYPE < body\n", stderr);
+    return 2;
+  }
+
+  Request request = {.folder = open(argv[1], O_RDONLY | O_DIRECTORY)};
+  if (request.folder < 0) {
+    report_errno(&request, argv[1]);
+    return 2;
+  }
+
+  upload_Bytes content_type = {(const uint8_t *)argv[2], strlen(argv[2])};
+  upload_SplitterOrProblem made = upload_Splitter_new(content_type, upload_default_max_header_bytes);
+  if (made.kind == upload_SplitterOrProblem_failed) {
+    report(&request, made.failed);
+    return 1;
+  }
+
+  read_body(&made.ok, &request);
+  upload_drop_Splitter(&made.ok);
+  free(request.file_name);
+  if (fflush(stdout) != 0 || ferror(stdout)) report_errno(&request, "standard output");
+  return request.has_failed;
+}

@@ -1,0 +1,65 @@
+"""Runs the small caller, whose path is in SAVE_UPLOAD."""
+
+import os
+import pathlib
+import random
+import subprocess
+import tempfile
+import unittest
+
+CONTENT_TYPE = "multipart/form-data; boundary=xyz"
+CLOSING = b"--xyz--\r\n"
+
+
+def part(parameters, content):
+    return b"--xyz\r\nContent-Disposition: form-data; %s\r\n\r\n%s\r\n" % (parameters, content)
+
+
+def file(name, content):
+    return part(b'name="f"; filename="%s"' % name, content)
+
+
+class SaveUpload(unittest.TestCase):
+    def setUp(self):
+        temporary = tempfile.TemporaryDirectory()
+        self.addCleanup(temporary.cleanup)
+        self.top = pathlib.Path(temporary.name)
+        self.folder = self.top / "uploads"
+        self.folder.mkdir()
+
+    def save(self, body, content_type=CONTENT_TYPE):
+        command = [os.environ["SAVE_UPLOAD"], self.folder, content_type]
+        done = subprocess.run(command, input=body, capture_output=True, timeout=60)
+        return done.returncode, done.stdout.decode(), done.stderr.decode()
+
+    def files(self):
+        self.assertEqual(list(self.top.iterdir()), [self.folder])
+        return {path.name: path.read_bytes() for path in self.folder.iterdir()}
+
+    def test_prints_fields_and_saves_files_inside_the_folder(self):
+        body = part(b"name=title", b"Hi") + file(b"../a.txt", b"\0\r\n--xy") + file(b"", b"unsaved")
+        self.assertEqual(self.save(body + CLOSING), (0, "title = Hi\nsaved 1-a.txt\n", ""))
+        self.assertEqual(self.files(), {"1-a.txt": b"\0\r\n--xy"})
+
+    def test_a_file_is_whole_after_several_pauses(self):
+        content = random.Random(1).randbytes(20 << 20).replace(b"\0", b"\r\n--xyz-!")
+        self.assertEqual(self.save(file(b"big", content) + CLOSING), (0, "saved 1-big\n", ""))
+        self.assertTrue(self.files() == {"1-big": content})
+
+    def test_a_file_that_is_cut_off_is_removed(self):
+        message = "save_upload: the body ended before its closing boundary\n"
+        body = file(b"a", b"one") + file(b"b", b"two")
+        self.assertEqual(self.save(body), (1, "saved 1-a\n", message))
+        self.assertEqual(self.files(), {"1-a": b"one"})
+
+    def test_a_file_that_cannot_be_made_is_skipped(self):
+        (self.folder / "1-a").write_bytes(b"old")
+        body = file(b"a", b"one") + file(b"b", b"two") + CLOSING
+        self.assertEqual(self.save(body), (1, "saved 2-b\n", "save_upload: 1-a: File exists\n"))
+        self.assertEqual(self.files(), {"1-a": b"old", "2-b": b"two"})
+
+    def test_a_refusal_says_why(self):
+        message = "save_upload: the request's Content-Type isn't multipart/form-data\n"
+        self.assertEqual(self.save(b"", "text/plain"), (1, "", message))
+        message = "save_upload: a part's headers are larger than max_header_bytes\n"
+        self.assertEqual(self.save(file(b"a" * 20_000, b"") + CLOSING), (1, "", message))
