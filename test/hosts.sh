@@ -16,3 +16,6 @@ SAVE_UPLOAD=dist/test/save_upload python3 -B -m unittest discover -s hosts/c
 
 compile test_library -fsanitize=address,undefined -fno-sanitize-recover=all
 dist/test/test_library
+
+compile test_large
+dist/test/test_large

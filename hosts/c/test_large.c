@@ -1,0 +1,106 @@
+// Pushes large and hostile bodies, checks what comes out and the memory used, and prints the speed.
+#include "upload.h"
+
+#include <assert.h>
+#include <stdio.h>
+#include <stdlib.h>
+#include <string.h>
+#include <sys/resource.h>
+#include <time.h>
+
+#define BOUNDARY "----WebKitFormBoundary7MA4YWxkTrZu0gW"
+#define HEAD "Content-Disposition: form-data; name=\"f\""
+#define TEXT(text) (upload_Bytes){(const uint8_t *)(text), strlen(text)}
+
+enum { max_chunk_size = 1 << 16 };
+
+typedef struct { uint64_t parts, content_bytes; } Totals;
+
+static upload_Reply count(void *context, const upload_Event *event) {
+  Totals *totals = context;
+  if (event->kind == upload_Event_content) totals->content_bytes += event->content.size;
+  if (event->kind == upload_Event_part_end) totals->parts++;
+  return upload_Reply_proceed;
+}
+
+static void push(upload_Splitter *splitter, upload_Bytes chunk, Totals *totals) {
+  upload_ProgressOrProblem pushed = upload_Splitter_push(splitter, chunk, count, totals);
+  assert(pushed.kind == upload_ProgressOrProblem_ok && (size_t)pushed.ok.used == chunk.size);
+}
+
+// Sends a part that has `megabytes` of `pattern` repeated after its first byte. One copy of the
+// pattern should add `each` to the totals.
+static void run(const char *title, const char *boundary, upload_Bytes pattern, Totals each,
+                uint64_t megabytes, size_t chunk_size) {
+  static uint8_t block[max_chunk_size];
+  static char text[max_chunk_size];
+  size_t copies = sizeof block / pattern.size, block_size = copies * pattern.size;
+  for (size_t i = 0; i < copies; i++) memcpy(block + i * pattern.size, pattern.data, pattern.size);
+
+  sprintf(text, "multipart/form-data; boundary=%s", boundary);
+  upload_SplitterOrProblem made = upload_Splitter_new(TEXT(text), upload_default_max_header_bytes);
+  assert(made.kind == upload_SplitterOrProblem_ok);
+
+  Totals totals = {0};
+  clock_t start = clock();
+  sprintf(text, "--%s\r\n" HEAD "\r\n\r\n!", boundary);
+  push(&made.ok, TEXT(text), &totals);
+  uint64_t blocks = (megabytes << 20) / block_size;
+  for (uint64_t i = 0; i < blocks; i++) {
+    for (size_t at = 0; at < block_size; at += chunk_size) {
+      size_t size = block_size - at < chunk_size ? block_size - at : chunk_size;
+      push(&made.ok, (upload_Bytes){block + at, size}, &totals);
+    }
+  }
+
+  sprintf(text, "\r\n--%s--", boundary);
+  push(&made.ok, TEXT(text), &totals);
+  assert(upload_Splitter_finish(&made.ok).kind == upload_NothingOrProblem_ok);
+  upload_drop_Splitter(&made.ok);
+
+  assert(totals.parts == 1 + blocks * copies * each.parts);
+  assert(totals.content_bytes == 1 + blocks * copies * each.content_bytes);
+  double seconds = (double)(clock() - start) / CLOCKS_PER_SEC;
+  printf("%-36s %8.0f MB/s\n", title, blocks * block_size / seconds / 1e6);
+}
+
+static void run_content(const char *title, const char *boundary, upload_Bytes pattern,
+                        uint64_t megabytes, size_t chunk_size) {
+  run(title, boundary, pattern, (Totals){0, pattern.size}, megabytes, chunk_size);
+}
+
+static long peak_kilobytes(void) {
+  struct rusage usage;
+  getrusage(RUSAGE_SELF, &usage);
+  return usage.ru_maxrss;
+}
+
+int main(void) {
+  long kilobytes_before = peak_kilobytes();
+  static uint8_t noise[max_chunk_size];
+  for (size_t i = 0; i < sizeof noise; i++) noise[i] = (uint8_t)rand();
+  upload_Bytes random = {noise, sizeof noise};
+  run_content("a 5 GiB file", BOUNDARY, random, 5 << 10, max_chunk_size);
+  run_content("a file in 1,460-byte chunks", BOUNDARY, random, 256, 1460);
+  run_content("a file in 1-byte chunks", BOUNDARY, random, 8, 1);
+  run_content("only carriage returns", BOUNDARY, TEXT("\r"), 128, max_chunk_size);
+  run_content("nearly boundaries", BOUNDARY, TEXT("\r\n--" BOUNDARY "-!"), 128, max_chunk_size);
+  run_content("nearly boundaries, a short one", "b", TEXT("\r\n--b!"), 64, max_chunk_size);
+
+  static char long_boundary[8001], nearly[8010];
+  memset(long_boundary, '-', 8000);
+  sprintf(nearly, "\r\n-%s", long_boundary);
+  run_content("nearly boundaries, a long one", long_boundary, TEXT(nearly), 64, max_chunk_size);
+  run_content("the same in 1-byte chunks", long_boundary, TEXT(nearly), 1, 1);
+  run_content("a long boundary, and only returns", long_boundary, TEXT("\r"), 64, max_chunk_size);
+
+  upload_Bytes field = TEXT("\r\n--" BOUNDARY "\r\n" HEAD "\r\n\r\nvalue");
+  run("a million small fields", BOUNDARY, field, (Totals){1, 5}, 96, max_chunk_size);
+
+  static char crowded[upload_default_max_header_bytes] = "\r\n--b\r\n" HEAD;
+  while (strlen(crowded) < sizeof crowded - 10) strcat(crowded, ";a=1");
+  strcat(crowded, "\r\n\r\nv");
+  run("headers full of parameters", "b", TEXT(crowded), (Totals){1, 1}, 16, max_chunk_size);
+
+  assert(peak_kilobytes() - kilobytes_before < 4096);
+}
