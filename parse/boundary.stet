@@ -15,6 +15,28 @@ pub table Ending | text: Str {
 
 const max_ending_size = 2
 
+// True if the bytes are the first part of a boundary, and not all of it.
+pub spec fn is_unfinished(delimiter: [u8], bytes: [u8]) -> Bool {
+  any ending: Ending {
+    bytes.size < delimiter.size + ending.text.size
+      and bytes.is_prefix_of(delimiter + ending.text.bytes)
+  }
+}
+
+// True if the bytes begin with a boundary, or could once more of them have arrived.
+pub spec fn may_be_boundary(delimiter: [u8], bytes: [u8]) -> Bool {
+  is_unfinished(delimiter, bytes)
+    or any ending: Ending { (delimiter + ending.text.bytes).is_prefix_of(bytes) }
+}
+
+// A delimiter has only one carriage return, so two of them can't overlap.
+pub spec fn is_delimiter(bytes: [u8]) -> Bool {
+  bytes.size >= 4
+    and bytes[0] == '\r'
+    and bytes[1] == '\n'
+    and every at in 1..bytes.size { bytes[at] != '\r' }
+}
+
 // What comes next in the stream.
 pub type Found =
   // This many bytes at the start of the input are content.
@@ -27,13 +49,20 @@ pub type Found =
   | boundary(Ending, Size)
 
 pub type Scanner {
-  delimiter: List<u8>,
-  held: List<u8> = [],
+  pub readonly delimiter: List<u8>,
+  pub readonly held: List<u8> = [],
   // How many bytes at the start of `held` were supplied by `start_line`, and aren't content.
-  implied: Size = 0,
+  pub readonly implied: Size = 0,
 }
+  claim is_delimiter(@delimiter) and @implied <= @held.size
+  // Only bytes that might still be a boundary are held back.
+  claim is_unfinished(@delimiter, @held)
+  claim every method { @delimiter == old @delimiter }
 
 pub fn Scanner.new(boundary: [u8]) -> Scanner {
+  proved require not boundary.has('\r')
+  claim result.delimiter == "\r\n--".bytes + boundary
+
   Scanner { delimiter: concat(["\r\n--", boundary]) }
 }
 
@@ -47,6 +76,22 @@ pub fn Scanner.start_line(edit self) {
 
 pub fn Scanner.scan(edit self, input: [u8]) -> Found {
   require not input.is_empty()
+  spec stream = old @held + input
+
+  // Every byte is accounted for, and content is never the start of a boundary.
+  claim match result {
+    :content(size) => (old @held).is_empty()
+      and 0 < size <= input.size
+      and every at in 0..size { not may_be_boundary(@delimiter, input[at..]) }
+    :released(bytes) => not (old @held).is_empty()
+      and bytes == (old @held)[old @implied..]
+      and every at in 0..old @held.size { not may_be_boundary(@delimiter, stream[at..]) }
+    :held => @held == stream and @implied == old @implied
+    :boundary(ending, size) =>
+      0 < size <= input.size and old @held + input[..size] == @delimiter + ending.text.bytes
+  }
+
+  claim result is :held or (@held.is_empty() and @implied == 0)
 
   if @held.is_empty() {
     size = content_size(@delimiter, input)
@@ -72,6 +117,12 @@ type Start = boundary(Ending) | undecided | content
 
 // Says what the bytes begin with.
 fn classify(delimiter: [u8], bytes: [u8]) -> Start {
+  claim match result {
+    :boundary(ending) => (delimiter + ending.text.bytes).is_prefix_of(bytes)
+    :undecided => is_unfinished(delimiter, bytes)
+    :content => not may_be_boundary(delimiter, bytes)
+  }
+
   if bytes.size <= delimiter.size {
     return if delimiter.starts_with(bytes) { :undecided } else { :content }
   }
@@ -89,15 +140,52 @@ fn classify(delimiter: [u8], bytes: [u8]) -> Start {
 
 // Returns how many bytes come before the first place where a boundary begins, or still might.
 fn content_size(delimiter: [u8], input: [u8]) -> Size {
+  proved require is_delimiter(delimiter)
+  claim result <= input.size and may_be_boundary(delimiter, input[result..])
+  claim every at in 0..result { not may_be_boundary(delimiter, input[at..]) }
+
   var searched = 0
   while input[searched..].find_bytes(delimiter) is some(offset) {
+    invariant 0 <= searched <= input.size
+    invariant every before in 0..searched { not may_be_boundary(delimiter, input[before..]) }
+
     at = searched + offset
+    prove every before in searched..at { not may_be_boundary(delimiter, input[before..]) } by {
+      prove not appears_at(input[searched..], delimiter, before - searched)
+      agrees_with_delimiter(delimiter, input, before)
+    }
+
     if classify(delimiter, input[at..]) is not :content { return at }
     searched = at + 1
   }
 
+  prove every at in searched..input.size - delimiter.size + 1 {
+    not may_be_boundary(delimiter, input[at..])
+  } by {
+    prove not appears_at(input[searched..], delimiter, at - searched)
+    agrees_with_delimiter(delimiter, input, at)
+  }
+
   // The input may end partway through a delimiter, which could only begin at its last return.
   tail_start = max(input.size - delimiter.size, 0)
+  prove every at in tail_start..input.size {
+    if may_be_boundary(delimiter, input[at..]) {
+      input[at] == '\r'
+        and delimiter.starts_with(input[at..])
+        and every later in at + 1..input.size { input[later] != '\r' }
+    }
+  } by {
+    agrees_with_delimiter(delimiter, input, at)
+  }
+
   last_return = tail_start + (input[tail_start..].find_last('\r') else return input.size)
   if delimiter.starts_with(input[last_return..]) { last_return } else { input.size }
+}
+
+// Where a boundary may begin, the input matches the delimiter for as long as both go on.
+proof fn agrees_with_delimiter(delimiter: [u8], input: [u8], at: Int) {
+  require 0 <= at <= input.size
+  claim if may_be_boundary(delimiter, input[at..]) {
+    every i in at..min(at + delimiter.size, input.size) { input[i] == delimiter[i - at] }
+  }
 }

@@ -21,6 +21,8 @@ pub data Part {
 
 // Returns the boundary string from the value of a request's Content-Type header.
 pub fn read_boundary(content_type: [u8]) -> List<u8> {
+  claim if succeeds { not result.has('\r') }
+
   if not parameters.has_kind(content_type, "multipart/form-data") { fail Problem.not_form_data }
   all = parameters.parse(content_type, ["boundary"]) else fail Problem.bad_content_type
   boundary = parameters.find(all, "boundary") else fail Problem.bad_content_type
