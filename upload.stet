@@ -5,6 +5,7 @@
 must not panic
 
 import ./parse/boundary { Scanner }
+import ./parse/file_name
 import ./parse/headers { Part }
 import ./parse/parameters { blank }
 import ./parse/problem { Problem }
@@ -56,6 +57,10 @@ pub type Splitter {
   // Whether a part has begun, and the server is waiting for the rest of it.
   is_delivering: Bool = false,
 }
+  claim @header_bytes.size <= @max_header_bytes
+  claim every method { @max_header_bytes == old @max_header_bytes }
+
+spec fn Splitter.is_closed(self) -> Bool { @state is :closing_line | :epilogue }
 
 // Takes the value of the request's Content-Type header. A part's headers are kept in memory until
 // they end, so they're limited to `max_header_bytes`, counting the blank line after them.
@@ -63,6 +68,10 @@ export fn Splitter.new(
   content_type: [u8],
   max_header_bytes: Size = default_max_header_bytes,
 ) -> Splitter fails Problem {
+  claim if succeeds {
+    not result.is_closed() and result.max_header_bytes == max_header_bytes
+  }
+
   var scanner = Scanner.new(headers.read_boundary(content_type))
   scanner.start_line()
   Splitter { scanner, max_header_bytes }
@@ -72,10 +81,28 @@ export fn Splitter.new(
 // every later `push` and `finish` fails in the same way.
 export fn Splitter.push(edit self, chunk: [u8], on_event: fn(Event) -> Reply) -> Progress
     fails Problem {
+  claim if succeeds {
+    result.used <= chunk.size and (result.is_paused or result.used == chunk.size)
+  }
+
+  // A pause takes effect at once, and is reported.
+  claim before deliver(_, _) { not (deliver returned :pause) }
+  claim if succeeds { result.is_paused == (deliver returned :pause) }
+
+  // The server is never given a file name that has a directory.
+  claim before deliver(event, _) { has_no_directory(event) }
+
+  // Only a closing boundary makes a body complete.
+  claim if @is_closed() and not (old self).is_closed() {
+    Scanner.scan returned :boundary(:dashes, _)
+  }
+
   if @state is :failed(problem) { fail problem }
 
   var used = 0
   while used < chunk.size {
+    decreases (chunk.size - used, @scanner.held.size)
+
     step = @step(chunk[used..]) catch problem {
       @state = :failed(problem)
       fail problem
@@ -84,8 +111,8 @@ export fn Splitter.push(edit self, chunk: [u8], on_event: fn(Event) -> Reply) ->
     used += step.used
     reply = match take step.output {
       :nothing => continue
-      :event(event) => on_event(event)
-      :released(bytes) => on_event(:content(bytes))
+      :event(event) => deliver(event, on_event)
+      :released(bytes) => deliver(:content(bytes), on_event)
     }
 
     match reply {
@@ -98,13 +125,31 @@ export fn Splitter.push(edit self, chunk: [u8], on_event: fn(Event) -> Reply) ->
   Progress { used, is_paused: false }
 }
 
+// Every event goes through here, so that claims can speak of them.
+fn deliver(event: Event, on_event: fn(Event) -> Reply) -> Reply { on_event(event) }
+
+spec fn has_no_directory(event: Event) -> Bool {
+  if event is :part_begin(part) and part.file_name is some(name) {
+    file_name.is_bare(name)
+  } else {
+    true
+  }
+}
+
 // Does what the reply `skip` does, for a server that decides between pushes, as it may in a pause.
 // It does nothing if no part is being delivered. Don't call it from the callback.
-export fn Splitter.skip_part(edit self) { @is_delivering = false }
+export fn Splitter.skip_part(edit self) {
+  claim identical(self, Splitter { ..old self, is_delivering: false })
+
+  @is_delivering = false
+}
 
 // Call this when the body has ended, and `push` has used all of it. It fails with `incomplete` if
 // there was no closing boundary.
 export fn Splitter.finish(self) fails Problem {
+  claim succeeds == @is_closed()
+  claim if not @is_closed() and @state is not :failed(_) { fails Problem.incomplete }
+
   match @state {
     :closing_line | :epilogue => {}
     :content | :padding | :line_feed | :headers => fail Problem.incomplete
@@ -119,9 +164,33 @@ export fn describe(problem: Problem) -> Str { problem.message }
 type Output = nothing | event(Event) | released(List<u8>)
 type Step { used: Size, output: Output = :nothing }
 
+spec fn Output.bytes(self) -> [u8] {
+  match self {
+    :event(:content(bytes)) => bytes
+    :released(bytes) => bytes
+    :nothing | :event(:part_begin(_) | :part_end) => []
+  }
+}
+
+// The bytes of the body that have been held back.
+spec fn Splitter.waiting(self) -> [u8] { @scanner.held[@scanner.implied..] }
+
 // Reads the start of the input, as far as the next event at most.
 fn Splitter.step(edit self, input: [u8]) -> Step {
   require not input.is_empty()
+  claim terminates
+
+  // While a part goes on, each byte that's used is either delivered, in order, or still waiting.
+  claim if old (@is_delivering and @state is :content) and @state is :content {
+    succeeds
+      and @is_delivering
+      and (old self).waiting() + input[..result.used] == result.output.bytes() + @waiting()
+  }
+
+  // After a skip, the next event is the beginning of another part.
+  claim if succeeds and not old @is_delivering {
+    if @is_delivering { result.output is :event(:part_begin(_)) } else { result.output is :nothing }
+  }
 
   match @state {
     :content => @read_content(input)
