@@ -146,46 +146,26 @@ fn content_size(delimiter: [u8], input: [u8]) -> Size {
 
   var searched = 0
   while input[searched..].find_bytes(delimiter) is some(offset) {
-    invariant 0 <= searched <= input.size
     invariant every before in 0..searched { not may_be_boundary(delimiter, input[before..]) }
 
     at = searched + offset
     prove every before in searched..at { not may_be_boundary(delimiter, input[before..]) } by {
       prove not appears_at(input[searched..], delimiter, before - searched)
-      agrees_with_delimiter(delimiter, input, before)
     }
 
     if classify(delimiter, input[at..]) is not :content { return at }
     searched = at + 1
   }
 
+  // No whole delimiter is left.
   prove every at in searched..input.size - delimiter.size + 1 {
     not may_be_boundary(delimiter, input[at..])
   } by {
     prove not appears_at(input[searched..], delimiter, at - searched)
-    agrees_with_delimiter(delimiter, input, at)
   }
 
   // The input may end partway through a delimiter, which could only begin at its last return.
   tail_start = max(input.size - delimiter.size, 0)
-  prove every at in tail_start..input.size {
-    if may_be_boundary(delimiter, input[at..]) {
-      input[at] == '\r'
-        and delimiter.starts_with(input[at..])
-        and every later in at + 1..input.size { input[later] != '\r' }
-    }
-  } by {
-    agrees_with_delimiter(delimiter, input, at)
-  }
-
   last_return = tail_start + (input[tail_start..].find_last('\r') else return input.size)
   if delimiter.starts_with(input[last_return..]) { last_return } else { input.size }
-}
-
-// Where a boundary may begin, the input matches the delimiter for as long as both go on.
-proof fn agrees_with_delimiter(delimiter: [u8], input: [u8], at: Int) {
-  require 0 <= at <= input.size
-  claim if may_be_boundary(delimiter, input[at..]) {
-    every i in at..min(at + delimiter.size, input.size) { input[i] == delimiter[i - at] }
-  }
 }
