@@ -101,8 +101,6 @@ export fn Splitter.push(edit self, chunk: [u8], on_event: fn(Event) -> Reply) ->
 
   var used = 0
   while used < chunk.size {
-    decreases (chunk.size - used, @scanner.held.size)
-
     step = @step(chunk[used..]) catch problem {
       @state = :failed(problem)
       fail problem
@@ -179,6 +177,11 @@ spec fn Splitter.waiting(self) -> [u8] { @scanner.held[@scanner.implied..] }
 fn Splitter.step(edit self, input: [u8]) -> Step {
   require not input.is_empty()
   claim terminates
+
+  // Each step uses some input or lets go of held bytes, so the loop in `push` comes to an end.
+  claim if succeeds {
+    result.used > 0 or @scanner.held.size < old @scanner.held.size
+  }
 
   // While a part goes on, each byte that's used is either delivered, in order, or still waiting.
   claim if old (@is_delivering and @state is :content) and @state is :content {
