@@ -81,7 +81,7 @@ static upload_Reply write_content(Request *request, upload_Bytes bytes) {
     return upload_Reply_proceed;
   }
 
-  if (fwrite(bytes.data, 1, bytes.size, request->file) != bytes.size) return give_up_on_file(request);
+  if (fwrite(bytes.data, bytes.size, 1, request->file) != 1) return give_up_on_file(request);
   request->unsynced_bytes += bytes.size;
   return request->unsynced_bytes < max_unsynced_bytes ? upload_Reply_proceed : upload_Reply_pause;
 }
@@ -152,7 +152,8 @@ int main(int argc, char **argv) {
   }
 
   upload_Bytes content_type = {(const uint8_t *)argv[2], strlen(argv[2])};
-  upload_SplitterOrProblem made = upload_Splitter_new(content_type, upload_default_max_header_bytes);
+  upload_SplitterOrProblem made =
+    upload_Splitter_new(content_type, upload_default_max_header_bytes);
   if (made.kind == upload_SplitterOrProblem_failed) {
     report(&request, made.failed);
     return 1;

@@ -103,7 +103,10 @@ static void test_connections_on_several_threads(void) {
   upload_Reply replies[] = {
     upload_Reply_proceed, upload_Reply_pause, upload_Reply_proceed, upload_Reply_pause};
   pthread_t threads[4];
-  for (int i = 0; i < 4; i++) assert(!pthread_create(&threads[i], NULL, serve_connections, &replies[i]));
+  for (int i = 0; i < 4; i++) {
+    assert(!pthread_create(&threads[i], NULL, serve_connections, &replies[i]));
+  }
+
   for (int i = 0; i < 4; i++) assert(!pthread_join(threads[i], NULL));
 }
 
@@ -121,7 +124,8 @@ static void test_a_connection_that_drops_anywhere(void) {
 static void test_null_for_empty_bytes(void) {
   upload_Bytes nothing = {NULL, 0};
   upload_SplitterOrProblem made = upload_Splitter_new(nothing, 200);
-  assert(made.kind == upload_SplitterOrProblem_failed && made.failed == upload_Problem_not_form_data);
+  assert(made.kind == upload_SplitterOrProblem_failed);
+  assert(made.failed == upload_Problem_not_form_data);
 
   Connection connection = {.splitter = new_splitter()};
   upload_ProgressOrProblem pushed =
