@@ -5,6 +5,7 @@
   spec only speaks of "most of a boundary". `--BOUNDARYx` is passed on as content, since a nested
   body's boundary often begins with the outer one. A line that goes on with a blank or with `--`,
   and then with other text, is refused, since cutting the part there would lose the rest silently.
+  After `--`, the part's end has already been reported when the refusal comes.
 - **Who keeps the rest of a chunk during a pause?** The server does, and pushes it again to resume.
   Otherwise the library would hold more than a possible boundary.
 
@@ -18,3 +19,37 @@
 5. Nothing is delivered during a pause, and nothing is lost or repeated after it.
 6. Nothing more of a skipped part is delivered, and the other parts arrive as they would have.
 7. No upload can crash the server, hang it or fill its memory.
+
+## Other rules
+**Boundaries**
+- Lines end in CR LF. A boundary after a lone LF is content, so a body that has only those is
+  incomplete.
+- A boundary may have spaces or tabs after it, and may come straight after a part's blank line.
+- Text before the first boundary, and after the closing one's line, is ignored. That line needs no
+  line break.
+- A boundary string may be of any length, but can't be empty or have a CR or LF.
+- Bytes that were being held back when a body ends early are never delivered.
+
+**Headers**
+- Only `multipart/form-data` is accepted. A nested multipart body is one part's content, and
+  Content-Transfer-Encoding is ignored, so nothing is decoded.
+- Each part needs a Content-Disposition of `form-data` with a `name`.
+- A repeated Content-Disposition, Content-Type, `boundary`, `name`, `filename` or `filename*` is
+  refused. So is a header with a zero byte or a lone CR or LF, or whose name begins with `--`.
+- A header may be folded over several lines.
+- In quotes, `\"` and `\\` are escapes, unless the header only makes sense without them. Any other
+  backslash is kept, and so is the `%22` that a browser writes for a quote.
+- After a refusal nothing more is delivered, but the parts before it already have been.
+
+**File names**
+- A part is a file if it has a `filename` of any kind. A `filename*` in UTF-8 wins over a plain one,
+  and any other is passed over.
+- Only what follows the last `/` or `\` is kept. Colons, control characters and marks that change
+  the direction of text become `_`, and bytes that aren't UTF-8 become U+FFFD. Dots and spaces at
+  the end are dropped. If nothing is left, the file has no name.
+
+**The small caller**
+- It saves a file as `N-name`, never replaces one, and skips one that has no name. It removes a file
+  that's cut off, and keeps those before it.
+- It exits with 1 if the form was refused or incomplete or a file wasn't saved, and 2 for bad
+  arguments.

@@ -1,4 +1,76 @@
 # upload
 
 A library for C servers that splits a `multipart/form-data` upload into fields and files as it
-arrives.
+arrives. The server keeps the sockets and writes the files. It pushes each chunk of the body, and is
+called back with field names, cleaned file names and content. Content isn't copied or kept, apart
+from the few bytes at the end of a chunk that might be the start of a boundary.
+
+## Build it and try it
+```sh
+stet release upload.stet --lib c -o out
+cc -O2 -iquote out hosts/c/save_upload.c out/upload_rt.c out/libupload.a -pthread -o out/save_upload
+
+mkdir -p tmp/uploads
+printf '%s\r\n' '--xyz' 'Content-Disposition: form-data; name="title"' '' 'Holiday' \
+  '--xyz' 'Content-Disposition: form-data; name="f"; filename="../../notes.txt"' '' 'Sunny.' \
+  '--xyz--' | out/save_upload tmp/uploads 'multipart/form-data; boundary=xyz'
+```
+That prints `title = Holiday` and `saved 1-notes.txt`.
+
+## Call it
+Start from [hosts/c/save_upload.c](hosts/c/save_upload.c), which saves files, skips parts and pauses
+for its disk. The build writes out/upload.h, which documents each type and function.
+
+| Call | When |
+|-|-|
+| `upload_Splitter_new(content_type, max_header_bytes)` | Once for each request. `upload_default_max_header_bytes` is 16 KiB for each part. |
+| `upload_Splitter_push(&splitter, chunk, on_event, context)` | For each chunk, of any size. |
+| `upload_Splitter_skip_part(&splitter)` | To drop the current part between pushes, as in a pause. |
+| `upload_Splitter_finish(&splitter)` | After the last chunk. It fails with `upload_Problem_incomplete` if there was no closing boundary. |
+| `upload_drop_Splitter(&splitter)` | To free it, at any point between calls. |
+| `upload_describe(problem)` | For a problem's message. |
+
+For each part, `on_event` gets `part_begin`, any number of `content` events, and `part_end`. It
+answers with one of these:
+- `upload_Reply_proceed`.
+- `upload_Reply_skip`: nothing more of this part is delivered, not even its `part_end`.
+- `upload_Reply_pause`: `push` returns now, and says how many bytes it `used`. Keep the rest of the
+  chunk, and push it when you're ready. The event that you answered isn't repeated.
+
+What the server has to do:
+- Copy whatever it needs from an event before the callback returns. Strings have a size, and no
+  zero byte after them.
+- Discard a part that has no `part_end`, and accept the form only if `finish` succeeds.
+- Treat a file name as a suggestion. It has no directory, but it may be very long, already taken,
+  or special, as `.htaccess` and Windows' `NUL` are.
+- Limit the size of a body and the number of its parts, if it wants to. The library doesn't.
+- Use a splitter on one thread at a time, and never from its own callback. Splitters share nothing.
+
+Running out of memory aborts the process, unless the call is inside `upload_TRY` (out/upload_rt.h).
+[NOTES.md](NOTES.md) says which bodies are refused, and how names are cleaned.
+
+## What's proved
+- A file name that the server is given is never empty, `.` or `..`, and has no slash, backslash,
+  colon or zero byte. That a good name is kept is only tested.
+- The search for boundaries never passes one off as content or finds one that isn't there. It holds
+  back only bytes that might still be a boundary. Within a part, each step of reading hands on the
+  bytes that it uses, unchanged and in order, or holds them back.
+- `finish` succeeds only after a closing boundary was found. That it succeeds for every good form
+  is only tested.
+- After the callback asks for a pause, that push makes no more calls, and reports the pause. A push
+  that succeeds without a pause reports that it used the whole chunk.
+- After `skip_part`, the next event is the beginning of another part.
+- No body makes the library panic, and it never gathers more than `max_header_bytes` of a part's
+  headers. Each step of reading ends, and either uses input or lets go of bytes that were held.
+
+## What's only tested
+- That those steps add up to whole parts at the callback, with any chunks, pauses and skips, and
+  that a part that's cut off never ends. Generated forms are compared with what was sent, and with
+  a plain version (tests/model.tests).
+- Reading the boundary, the names and the types from headers, including forms that curl, Go and Node
+  sent, and which bodies are refused.
+- The C interface and the small caller, which test/hosts.sh builds and runs. It needs cc with its
+  sanitizers, and python3.
+- Speed and memory. A 5 GiB file and a set of hostile bodies add less than 4 MiB to the process. On
+  one core, with its input in cache, it read about 30 GB/s of a file in 64 KiB chunks, 1.5 million
+  small fields a second, and 450 MB/s of content that's all near-boundaries.
