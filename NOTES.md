@@ -26,7 +26,7 @@
   incomplete.
 - A boundary may have spaces or tabs after it, and may come straight after a part's blank line.
 - Text before the first boundary, and after the closing one's line, is ignored. That line needs no
-  line break.
+  line break, and a lone LF or CR ends it too.
 - A boundary string may be of any length, but can't be empty or have a CR or LF.
 - Bytes that were being held back when a body ends early are never delivered.
 

@@ -59,9 +59,30 @@ test "text before the first boundary and after the last is ignored, and so is pa
   expect split(body) == "<a>one</><b>two</>"
 }
 
+test "the closing boundary's line may end in a lone LF or CR" {
+  line_end = each("\n", " \t\n", "\r", "\nbye", "\rbye")
+  expect split("--xyz~{head("a")}one~--xyz--{line_end}") == "<a>one</>"
+}
+
+test "any other boundary's line has to end in CR LF" {
+  expect split("--xyz\n{head("a")}one\n--xyz--\n") == " incomplete"
+  expect split("--xyz~{head("a")}one~--xyz \n{head("b")}~--xyz--") == "<a>one bad_boundary_line"
+}
+
 test "content that has most of a boundary comes out as it went in" {
   content = each("--xy", "--xyzz", "~--xy~--xy", "a~--xyz-", "a~--xyz\r", "a\n--xyz~", "a~--xyz\nb")
   expect split("--xyz~{head("a")}{content}~--xyz--") == "<a>{content}</>"
+}
+
+test "all that was held back of a long boundary comes out" {
+  boundary = "b".repeat(300)
+  held = crlf("one~--{boundary}-")
+  var splitter = Splitter.new("multipart/form-data; boundary={boundary}"), shown = ""
+  for chunk in [crlf("--{boundary}~{head("a")}{held}"), crlf("two~--{boundary}--")] {
+    _ = splitter.push(chunk, event => record(edit shown, event, :proceed))
+  }
+
+  expect shown == "<a>{held}two</>"
 }
 
 test "text after a boundary is refused" {
@@ -142,10 +163,14 @@ test "a pause comes straight after its event, and the rest follows it" {
 test "a skip drops the rest of its own part and no more" {
   expect show_replying(two_parts, "<a>", :skip) == "<a><b>three</>"
   expect show_replying(two_parts, "one", :skip) == "<a>one<b>three</>"
+  expect show_replying(two_parts, "\r\n--x", :skip) == "<a>one~--x<b>three</>"
+  expect show_replying(two_parts, "two", :skip) == "<a>one~--xtwo<b>three</>"
   expect show_replying(two_parts, "</>", :skip) == "<a>one~--xtwo</><b>three</>"
 }
 
 test "a part can be skipped during a pause" {
+  expect show_replying(two_parts, "<a>", :pause, true) == "<a>|<b>three</>"
   expect show_replying(two_parts, "one", :pause, true) == "<a>one|<b>three</>"
+  expect show_replying(two_parts, "\r\n--x", :pause, true) == "<a>one~--x|<b>three</>"
   expect show_replying(two_parts, "</>", :pause, true) == "<a>one~--xtwo</>|<b>three</>|"
 }

@@ -9,7 +9,15 @@ test "another media type is refused" {
 }
 
 test "a Content-Type without exactly one usable boundary is refused" {
-  rest = each("", "; boundary=", `; boundary="b`, "; boundary=a; boundary=b", "; boundary=a\rb")
+  rest = each(
+    "",
+    "; boundary=",
+    `; boundary="b`,
+    "; boundary=a; boundary=b",
+    "; boundary=a\rb",
+    "; boundary=a\nb",
+  )
+
   expect read_boundary("multipart/form-data{rest}") fails :bad_content_type
 }
 
@@ -88,6 +96,7 @@ test "a part that doesn't have exactly one name is refused" {
     "{disposition}; name=\"a",
     "{disposition}; name=a; name=b",
     "{disposition}; name=a; filename=b; filename=c",
+    "{disposition}; name=a; filename*=utf-8''b; FILENAME*=utf-8''c",
   )
 
   expect read_part(lines) fails :bad_disposition
