@@ -1,39 +1,56 @@
-// Compares the splitter with a plain version that reads a whole body at once, a line at a time.
+// Sends generated forms through the splitter. What arrives is compared with what was sent, and with
+// a plain version that reads a whole body at once, a line at a time.
 
+import ../parse/headers { Part }
 import ../upload { Splitter }
 
-data ModelPart { name: Text, content: Text = "", has_ended: Bool = false }
+data ModelPart {
+  head: Part,
+  content: List<u8> = [],
+  has_ended: Bool = false,
+  is_skipped: Bool = false,
+}
 
 // `ending` is "complete", or the name of a problem.
 data Outcome { parts: List<ModelPart>, ending: Text }
 
-const header = "Content-Disposition: form-data; name=n"
+// A part that's skipped or cut off never ends, and what came of it is the start of its content.
+fn expect_agrees(got: Outcome, wanted: Outcome) {
+  expect got.ending == wanted.ending and got.parts.size == wanted.parts.size
+  for index, part in got.parts {
+    whole = wanted.parts[index]
+    if part.is_skipped or not whole.has_ended {
+      expect part.head == whole.head and not part.has_ended
+      expect whole.content.starts_with(part.content)
+    } else {
+      expect part == whole
+    }
+  }
+}
 
-// The plain version, for a body that's well formed or cut short. It leaves out the content of a
-// part that doesn't end.
-fn plain_split(body: Str, boundary: Str) -> Outcome {
-  var parts = List<ModelPart>(), content = List<Str>(), is_in_headers = false, name = ""
-  lines = body.split_text("\r\n")
+// The plain version, for a body that's well formed or cut short. It shares only `read_part` with
+// the splitter.
+fn plain_split(body: [u8], boundary: Str) -> Outcome {
+  var parts = List<ModelPart>(), head: List<u8>? = none, content = List<[u8]>()
+  lines = body.split_bytes("\r\n").list()
   for index, line in lines {
     has_line_break = index + 1 < lines.size
     bare = line.trim_end_chars(blank)
-    closes = bare == "--{boundary}--"
-    if is_in_headers {
-      if line.strip_prefix(header) is some(number) { name = "n{number}" }
+    closes = line.cut('\r').0.trim_end_chars(blank) == "--{boundary}--".bytes
+    if edit head is some(so_far) {
+      so_far.extend(concat([line, if has_line_break { "\r\n" } else { "" }]))
       if line.is_empty() and has_line_break {
-        parts.push(ModelPart { name })
-        is_in_headers = false
+        parts.push(ModelPart { head: headers.read_part(so_far) })
+        head = none
       }
-    } else if closes or (bare == "--{boundary}" and has_line_break) {
-      if parts.pop() is some(part) {
-        parts.push(ModelPart { ..part, content: content.join("\r\n"), has_ended: true })
-      }
-
+    } else if closes or (bare == "--{boundary}".bytes and has_line_break) {
+      if edit parts.last() is some(part) { part.has_ended = true }
       if closes { return Outcome { parts, ending: "complete" } }
       content.clear()
-      is_in_headers = true
+      head = []
     } else {
       content.push(line)
+      if edit parts.last() is some(part) { part.content = content.join("\r\n") }
     }
   }
 
@@ -45,127 +62,209 @@ const blank = ascii_set(" \t")
 // Content is made of these, so that it's full of things that look like a boundary.
 type Piece =
   | letter
+  | byte(u8)
+  | run(u8)
   | carriage_return
   | line_feed
   | dash
   | most_of_delimiter(u8)
   | delimiter_then(u8)
 
-data Sent { pieces: List<Piece>, is_padded: Bool }
-
-fn write_piece(piece: Piece, boundary: Str) -> Text {
+// No boundary has a `q`, which keeps two pieces from adding up to one.
+fn write_piece(piece: Piece, boundary: Str) -> List<u8> {
   delimiter = "\r\n--{boundary}"
   match piece {
     :letter => "q"
+    :byte(byte) => if delimiter.bytes.has(byte) { ['q', byte] } else { [byte] }
+    :run(size) => List.filled_by(Int(size), at => u8(128 + at % 128))
     :carriage_return => "\r"
     :line_feed => "\n"
     :dash => "q-"
-    :most_of_delimiter(n) => delimiter[..Int(n) % delimiter.size]
-    :delimiter_then(n) => delimiter + ["q", "-q", "\rq", "\nq", "\r\r", "-\r"][Int(n) % 6]
+    :most_of_delimiter(n) => copy delimiter.bytes[..Int(n) % delimiter.size]
+    :delimiter_then(n) => {
+      concat([delimiter, ["q", "-q", "\rq", "\nq", "\r\r", "-\r", "\u{0}", "é"][Int(n) % 8]])
+    }
   }
 }
 
-fn write_content(part: Sent, boundary: Str) -> Text {
-  part.pieces.map(piece => write_piece(piece, boundary)).join("")
+fn write_content(pieces: [Piece], boundary: Str) -> List<u8> {
+  pieces.flat_map(piece => write_piece(piece, boundary))
 }
 
-fn write_body(parts: [Sent], boundary: Str) -> Text {
-  var body = ""
-  for index, part in parts {
-    body.add("--{boundary}{if part.is_padded { " \t" } else { "" }}\r\n")
-    body.add("{header}{index}\r\n\r\n{write_content(part, boundary)}\r\n")
-  }
-
-  body + "--{boundary}--"
+// What follows a part's name in its headers, and what that means.
+table Head | rest: Str                                  | file_name: Str? | content_type: Str? {
+  field    | ""                                         | none            | none
+  typed    | "\r\nX: --b\r\ncontent-type: text/html"    | none            | "text/html"
+  file     | "; filename=\"../é\"\r\nContent-Type: a/b" | "é"             | "a/b"
+  folded   | ";\r\n\tfilename*=UTF-8''a%2Fb\r\n "       | "b"             | none
 }
 
-// How a server drives the splitter. It takes chunk sizes from the list in turn, and so on.
-data Server { chunk_sizes: List<u8>, pauses: List<Bool>, skipped: List<Bool> }
+fn Head.write(self, index: Int) -> Text {
+  "Content-Disposition: form-data; name=n{index}{@rest}\r\n\r\n"
+}
 
-fn Server.skips(self, part: Int) -> Bool { @skipped.get(part) else false }
-
-fn Server.split(self, body: Str, boundary: Str) -> Outcome {
-  var splitter = Splitter.new("multipart/form-data; boundary={boundary}")
-  var parts = List<ModelPart>(), rest = body.bytes, pushes = 0, events = 0
-  while not rest.is_empty() {
-    chunk = rest.first_items(Int(@chunk_sizes.get(pushes % (@chunk_sizes.size + 1)) else 255))
-    pushes += 1
-    var is_paused = false
-    progress = splitter.push(chunk, event => {
-      expect not is_paused
-      if event is :part_begin(part) {
-        parts.push(ModelPart { name: part.name.utf8_lossy() })
-        if @skips(parts.size - 1) { return :skip }
-      } else {
-        edit part = parts[parts.size - 1]
-        expect not part.has_ended
-        if event is :content(bytes) { part.content.add(bytes.utf8_lossy()) }
-        part.has_ended = event is :part_end
-      }
-
-      is_paused = @pauses.get(events % (@pauses.size + 1)) else false
-      events += 1
-      if is_paused { :pause } else { :proceed }
-    })
-
-    expect progress.is_paused == is_paused and (is_paused or progress.used == chunk.size)
-    rest = rest[progress.used..]
+fn Head.part(self, index: Int) -> Part {
+  Part {
+    name: copy "n{index}".bytes,
+    is_file: @file_name is not none,
+    file_name: @file_name,
+    content_type: @content_type.map(text => copy text.bytes),
   }
+}
 
-  splitter.finish() catch problem { return Outcome { parts, ending: problem.name } }
-  Outcome { parts, ending: "complete" }
+table Padding | text: Str {
+  bare        | ""
+  space       | " "
+  tab         | "\t"
+  several     | " \t "
 }
 
 table Boundary | text: Str {
   short        | "b"
   repeating    | "-a-a--a"
   browser      | "----WebKitFormBoundary7MA4YWxkTrZu0gW"
+  long         | long_boundary
 }
 
-test "every part that isn't skipped arrives as it was sent" (
-  sent: List<Sent>,
+const long_boundary = "0123456789".repeat(20)
+
+data Sent { padding: Padding, head: Head, pieces: List<Piece> }
+
+// The epilogue may have whole boundaries in it.
+data Form {
   boundary: Boundary,
-  server: Server,
-) {
-  outcome = server.split(write_body(sent, boundary.text), boundary.text)
-  expect outcome.ending == "complete" and outcome.parts.size == sent.size
-  for index, part in sent {
-    name = "n{index}"
-    expect outcome.parts[index]
-      == if server.skips(index) {
-        ModelPart { name }
-      } else {
-        ModelPart { name, content: write_content(part, boundary.text), has_ended: true }
-      }
+  preamble: List<Piece>?,
+  parts: List<Sent>,
+  last_padding: Padding,
+  epilogue: List<Sent>?,
+}
+
+fn write_parts(parts: [Sent], boundary: Str) -> List<u8> {
+  var body = List<u8>()
+  for index, part in parts {
+    body.extend("--{boundary}{part.padding.text}\r\n{part.head.write(index)}")
+    body.extend(concat([write_content(part.pieces, boundary), "\r\n"]))
   }
+
+  body
+}
+
+// Writes the body as far as the end of the closing boundary.
+fn Form.write_to_closing(self) -> List<u8> {
+  boundary = @boundary.text
+  preamble = @preamble.map(pieces => concat([write_content(pieces, boundary), "\r\n"])) else []
+  concat([preamble, write_parts(@parts, boundary), "--{boundary}--"])
+}
+
+fn Form.write(self) -> List<u8> {
+  epilogue = @epilogue.map(parts => concat(["\r\n", write_parts(parts, @boundary.text)])) else []
+  concat([@write_to_closing(), @last_padding.text, epilogue])
+}
+
+// How a server skips a part, and after how many of its `content` events.
+type Skip = by_reply(Few) | in_pause(Few) | between_pushes(Few)
+type Few = Int where 0 <= it <= 3
+
+table Chunk | size: Size {
+  byte      | 1
+  medium    | 255
+  whole     | 1 << 40
+}
+
+// How a server drives the splitter. It takes chunk sizes from the list and then `last_chunk`, and
+// starts again. It takes pauses in the same way, and has one item of `skips` for each part.
+data Server { chunk_sizes: List<u8>, last_chunk: Chunk, pauses: List<Bool>, skips: List<Skip?> }
+
+fn Server.skip_of(self, part: Int) -> Skip? { try @skips.get(part) }
+
+fn Server.split(self, body: [u8], boundary: Str) -> Outcome {
+  var splitter = Splitter.new("multipart/form-data; boundary={boundary}")
+  var parts = List<ModelPart>(), rest = body, pushes = 0, events = 0, content_events = 0
+  while not rest.is_empty() {
+    size = @chunk_sizes.get(pushes % (@chunk_sizes.size + 1))
+    chunk = rest.first_items(size.map(n => Int(n)) else @last_chunk.size)
+    pushes += 1
+    var is_paused = false, will_skip = false
+    progress = splitter.push(chunk, event => {
+      expect not is_paused
+      if event is :part_begin(head) {
+        expect parts.all(part => part.has_ended or part.is_skipped)
+        parts.push(ModelPart { head })
+        (content_events, will_skip) = (0, false)
+      }
+
+      skip = @skip_of(parts.size - 1)
+      edit part = parts[parts.size - 1]
+      expect not part.has_ended and not part.is_skipped
+      part.has_ended = event is :part_end
+      if event is :content(bytes) {
+        expect not bytes.is_empty()
+        part.content.extend(bytes)
+        content_events += 1
+      }
+
+      if skip == :by_reply(content_events.clamp(0, 3)) {
+        part.is_skipped = not part.has_ended
+        return :skip
+      }
+
+      is_paused = @pauses.get(events % (@pauses.size + 1)) else false
+      events += 1
+      if skip is some(:in_pause(n) | :between_pushes(n)) and n == content_events {
+        will_skip = true
+        if skip is some(:in_pause(_)) { is_paused = true }
+      }
+
+      if is_paused { :pause } else { :proceed }
+    })
+
+    expect progress.is_paused == is_paused and (is_paused or progress.used == chunk.size)
+    rest = rest[progress.used..]
+    if will_skip {
+      splitter.skip_part()
+      edit part = parts[parts.size - 1]
+      part.is_skipped = not part.has_ended
+    }
+  }
+
+  splitter.finish() catch problem { return Outcome { parts, ending: problem.name } }
+  Outcome { parts, ending: "complete" }
+}
+
+test "every part arrives as it was sent, until it's skipped" (form: Form, server: Server) {
+  var parts = List<ModelPart>()
+  for index, sent in form.parts {
+    content = write_content(sent.pieces, form.boundary.text)
+    parts.push(ModelPart { head: sent.head.part(index), content, has_ended: true })
+  }
+
+  outcome = server.split(form.write(), form.boundary.text)
+  expect_agrees(outcome, Outcome { parts, ending: "complete" })
 }
 
 test "a body that's cut anywhere is read as the plain version reads it" (
-  sent: List<Sent>,
-  boundary: Boundary,
+  form: Form,
   server: Server,
   cut: u16,
 ) {
-  whole = write_body(sent, boundary.text)
+  whole = form.write()
   body = whole[..whole.size - Int(cut) % (whole.size + 1)]
-  outcome = Server { ..server, skipped: [] }.split(body, boundary.text)
-  parts =
-    outcome.parts.map(part => if part.has_ended { part } else { ModelPart { name: part.name } })
-  expect Outcome { ..outcome, parts } == plain_split(body, boundary.text)
-  expect (outcome.ending == "complete") == (body == whole)
+  outcome = server.split(body, form.boundary.text)
+  expect_agrees(outcome, plain_split(body, form.boundary.text))
+  expect (outcome.ending == "complete") == (body.size >= form.write_to_closing().size)
 }
 
 test "all content has been delivered by the end of a push, unless it might be a boundary" (
-  part: Sent,
+  pieces: List<Piece>,
   boundary: Boundary,
   server: Server,
 ) {
-  content = "q" + write_content(part, boundary.text)
-  body = "--{boundary.text}\r\n{header}0\r\n\r\n{content}"
+  content = concat(["q", write_content(pieces, boundary.text)])
+  body = concat(["--{boundary.text}\r\n{Head.field.write(0)}", content])
   lines = ["\r\n--{boundary.text}\r\n", "\r\n--{boundary.text}--"]
   var certain = 0
-  while not lines.any(line => line.starts_with(content[certain..])) { certain += 1 }
+  while not lines.any(line => line.bytes.starts_with(content[certain..])) { certain += 1 }
 
-  outcome = Server { ..server, skipped: [] }.split(body, boundary.text)
+  outcome = Server { ..server, skips: [] }.split(body, boundary.text)
   expect outcome.parts[0].content == content[..certain]
 }
