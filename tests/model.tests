@@ -2,7 +2,7 @@
 // a plain version that reads a whole body at once, a line at a time.
 
 import ../parse/headers { Part }
-import ../upload { Splitter }
+import ../upload { Splitter, default_max_header_bytes }
 
 data ModelPart {
   head: Part,
@@ -28,33 +28,57 @@ fn expect_agrees(got: Outcome, wanted: Outcome) {
   }
 }
 
-// The plain version, for a body that's well formed or cut short. It shares only `read_part` with
-// the splitter.
-fn plain_split(body: [u8], boundary: Str) -> Outcome {
+// The plain version. It shares only `read_part` with the splitter.
+fn plain_split(body: [u8], boundary: Str, limit: Size = default_max_header_bytes) -> Outcome {
   var parts = List<ModelPart>(), head: List<u8>? = none, content = List<[u8]>()
   lines = body.split_bytes("\r\n").list()
   for index, line in lines {
     has_line_break = index + 1 < lines.size
-    bare = line.trim_end_chars(blank)
-    closes = line.cut('\r').0.trim_end_chars(blank) == "--{boundary}--".bytes
     if edit head is some(so_far) {
       so_far.extend(concat([line, if has_line_break { "\r\n" } else { "" }]))
+      if so_far.size > limit { return Outcome { parts, ending: "headers_too_large" } }
       if line.is_empty() and has_line_break {
-        parts.push(ModelPart { head: headers.read_part(so_far) })
+        part = headers.read_part(so_far) catch e { return Outcome { parts, ending: e.name } }
+        parts.push(ModelPart { head: part })
         head = none
       }
-    } else if closes or (bare == "--{boundary}".bytes and has_line_break) {
-      if edit parts.last() is some(part) { part.has_ended = true }
-      if closes { return Outcome { parts, ending: "complete" } }
-      content.clear()
-      head = []
-    } else {
-      content.push(line)
-      if edit parts.last() is some(part) { part.content = content.join("\r\n") }
+
+      continue
+    }
+
+    kind = kind_of(line, has_line_break, boundary)
+    if edit parts.last() is some(part) {
+      if kind is :content { content.push(line) }
+      part.content = content.join("\r\n")
+      part.has_ended = kind is :boundary | :closing | :bad_closing
+    }
+
+    match kind {
+      :content => {}
+      :boundary => (head, content) = ([], [])
+      :closing => return Outcome { parts, ending: "complete" }
+      :bad_boundary | :bad_closing => return Outcome { parts, ending: "bad_boundary_line" }
     }
   }
 
   Outcome { parts, ending: "incomplete" }
+}
+
+type Line = content | boundary | closing | bad_boundary | bad_closing
+
+fn kind_of(line: [u8], has_line_break: Bool, boundary: Str) -> Line {
+  rest = line.strip_prefix("--{boundary}") else return :content
+  if rest.strip_prefix("--") is some(after) {
+    ends_there = after.trim_start_chars(blank) is [] | ['\r' | '\n', ..]
+    return if ends_there { :closing } else { :bad_closing }
+  }
+
+  if rest is not [] | [' ' | '\t', ..] { return :content }
+  match rest.trim_start_chars(blank) {
+    [] if has_line_break => :boundary
+    [] | ['\r'] if not has_line_break => :content  // The body ends before that's settled.
+    else => :bad_boundary
+  }
 }
 
 const blank = ascii_set(" \t")
@@ -177,8 +201,13 @@ data Server { chunk_sizes: List<u8>, last_chunk: Chunk, pauses: List<Bool>, skip
 
 fn Server.skip_of(self, part: Int) -> Skip? { try @skips.get(part) }
 
-fn Server.split(self, body: [u8], boundary: Str) -> Outcome {
-  var splitter = Splitter.new("multipart/form-data; boundary={boundary}")
+fn Server.split(
+  self,
+  body: [u8],
+  boundary: Str,
+  limit: Size = default_max_header_bytes,
+) -> Outcome {
+  var splitter = Splitter.new("multipart/form-data; boundary={boundary}", limit)
   var parts = List<ModelPart>(), rest = body, pushes = 0, events = 0, content_events = 0
   while not rest.is_empty() {
     size = @chunk_sizes.get(pushes % (@chunk_sizes.size + 1))
@@ -216,7 +245,12 @@ fn Server.split(self, body: [u8], boundary: Str) -> Outcome {
       }
 
       if is_paused { :pause } else { :proceed }
-    })
+    }) catch problem {
+      expect not is_paused
+      expect splitter.push(rest, _ => panic("an event came after a refusal")) fails problem
+      expect splitter.finish() fails problem
+      return Outcome { parts, ending: problem.name }
+    }
 
     expect progress.is_paused == is_paused and (is_paused or progress.used == chunk.size)
     rest = rest[progress.used..]
@@ -252,6 +286,67 @@ test "a body that's cut anywhere is read as the plain version reads it" (
   outcome = server.split(body, form.boundary.text)
   expect_agrees(outcome, plain_split(body, form.boundary.text))
   expect (outcome.ending == "complete") == (body.size >= form.write_to_closing().size)
+}
+
+// A change to a body. It's made at or near a line break, since that's where the rules are.
+data Damage { line: u8, offset: Nearby, removed: Few, inserted: Insert }
+type Nearby = Int where -3 <= it <= 3
+
+table Insert  | text: Str {
+  nothing     | ""
+  letter      | "q"
+  space       | " "
+  zero        | "\u{0}"
+  dashes      | "--"
+  lone_return | "\r"
+  lone_feed   | "\n"
+  line_break  | "\r\n"
+  delimiter   | "\r\n--b"
+  name        | "; name=again"
+}
+
+fn Damage.apply(self, body: [u8]) -> List<u8> {
+  var line_ends = List<Int>()
+  for at in 0..=body.size {
+    if at == body.size or body[at..].starts_with("\r\n") { line_ends.push(at) }
+  }
+
+  at = (line_ends[Int(@line) % line_ends.size] + @offset).clamp(0, body.size)
+  concat([body[..at], @inserted.text, body[min(at + @removed, body.size)..]])
+}
+
+test "a damaged body is read or refused as the plain version does it" (
+  form: Form,
+  first: Damage,
+  second: Damage?,
+  limit: u8?,
+  server: Server,
+) {
+  var body = first.apply(form.write())
+  if second is some(damage) { body = damage.apply(body) }
+  max_header_bytes = limit.map(n => Int(n)) else default_max_header_bytes
+  outcome = server.split(body, form.boundary.text, max_header_bytes)
+  expect_agrees(outcome, plain_split(body, form.boundary.text, max_header_bytes))
+}
+
+// Generated damage may miss a rare refusal, so this tries every place in one small form.
+test "every small change to a form is read or refused as the plain version does it" {
+  body = "hi\r\n--b \r\n{Head.field.write(0)}x\r\n--b\r\n{Head.field.write(1)}--b--\t\r\nbye"
+  server = Server { chunk_sizes: [], last_chunk: each(:byte, :whole), pauses: [], skips: [] }
+  var endings = Set<Text>()
+  for at in 0..body.size {
+    for insert in Insert.all {
+      for after in [body[at..], body[at + 1..], ""] {
+        changed = "{body[..at]}{insert.text}{after}"
+        outcome = server.split(changed, "b", 50)
+        expect_agrees(outcome, plain_split(changed, "b", 50))
+        endings.add(outcome.ending)
+      }
+    }
+  }
+
+  expect endings.keys().sorted().join(" ")
+    == "bad_boundary_line bad_disposition bad_header complete headers_too_large incomplete"
 }
 
 test "all content has been delivered by the end of a push, unless it might be a boundary" (
