@@ -35,3 +35,21 @@ test "any path that ends in a letter gives a name that stays the same if it's cl
   name = try clean(concat([path, "x"]))
   expect name.ends_with("x") and clean(name) == name
 }
+
+// This lists the characters itself, so that it would notice a change in `is_unsafe_to_print`.
+test "below U+20000, only slashes, colons, controls and marks of direction change a name" {
+  for code in 0..0x2_0000 {
+    char = Char.of(u32(code)) else continue
+    is_control = code is 0..=0x1f | 0x7f..=0x9f | 0x2028 | 0x2029
+    is_direction = code is 0x61c | 0x200e | 0x200f | 0x202a..=0x202e | 0x2066..=0x2069
+    wanted = if char is '/' | '\\' {
+      "b"
+    } else if char == ':' or is_control or is_direction {
+      "a_b"
+    } else {
+      "a{char}b"
+    }
+
+    expect clean("a{char}b") == wanted
+  }
+}
