@@ -58,7 +58,6 @@ pub type Splitter {
   is_delivering: Bool = false,
 }
   claim @header_bytes.size <= @max_header_bytes
-  claim every method { @max_header_bytes == old @max_header_bytes }
 
 spec fn Splitter.is_closed(self) -> Bool { @state is :closing_line | :epilogue }
 
@@ -85,6 +84,8 @@ export fn Splitter.push(edit self, chunk: [u8], on_event: fn(Event) -> Reply) ->
     result.used <= chunk.size and (result.is_paused or result.used == chunk.size)
   }
 
+  claim @max_header_bytes == old @max_header_bytes
+
   // A pause takes effect at once, and is reported.
   claim before deliver(_, _) { not (deliver returned :pause) }
   claim if succeeds { result.is_paused == (deliver returned :pause) }
@@ -97,10 +98,19 @@ export fn Splitter.push(edit self, chunk: [u8], on_event: fn(Event) -> Reply) ->
     Scanner.scan returned :boundary(:dashes, _)
   }
 
+  // A refusal is final, and nothing is delivered after it.
+  claim if fails problem { @state == :failed(problem) }
+  claim if old @state is :failed(problem) { fails problem and deliver never called }
+
+  // The loop comes to an end. This holds throughout a call, and not just when it returns.
+  claim before Splitter.step(_, _) { Splitter.step.calls.size <= 2 * chunk.size }
+
   if @state is :failed(problem) { fail problem }
 
   var used = 0
   while used < chunk.size {
+    invariant Splitter.step.calls.size <= 2 * used + if @scanner.held.is_empty() { 1 } else { 0 }
+
     step = @step(chunk[used..]) catch problem {
       @state = :failed(problem)
       fail problem
@@ -147,6 +157,7 @@ export fn Splitter.skip_part(edit self) {
 export fn Splitter.finish(self) fails Problem {
   claim succeeds == @is_closed()
   claim if not @is_closed() and @state is not :failed(_) { fails Problem.incomplete }
+  claim if @state is :failed(problem) { fails problem }
 
   match @state {
     :closing_line | :epilogue => {}
@@ -180,7 +191,7 @@ fn Splitter.step(edit self, input: [u8]) -> Step {
 
   // Each step uses some input or lets go of held bytes, so the loop in `push` comes to an end.
   claim if succeeds {
-    result.used > 0 or @scanner.held.size < old @scanner.held.size
+    result.used > 0 or (@scanner.held.is_empty() and not (old @scanner.held).is_empty())
   }
 
   // While a part goes on, each byte that's used is either delivered, in order, or still waiting.

@@ -69,6 +69,8 @@ pub fn Scanner.new(boundary: [u8]) -> Scanner {
 // Lets a boundary begin at the next byte, with no line break of its own. That's allowed at the
 // start of a body, and after the blank line that ends a part's headers.
 pub fn Scanner.start_line(edit self) {
+  claim @held == "\r\n".bytes and @implied == 2
+
   @held.clear()
   @held.extend("\r\n")
   @implied = 2

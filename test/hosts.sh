@@ -1,8 +1,12 @@
 #!/bin/sh
-# Builds the library for C, and runs the programs in hosts/c against it.
+# Makes the C library that would be shipped, and runs the programs in hosts/c against it.
 set -eu
 
-stet build --lib c upload.stet -o dist/test
+stet release upload.stet --lib c --no-tests -o dist/test
+
+# The header lists the claims, and mustn't say less for them than README.md does.
+grep -q "Claims proved" dist/test/upload.h
+if grep -A3 "and not proved" dist/test/upload.h; then exit 1; fi
 
 compile() {
   name=$1
