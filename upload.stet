@@ -4,7 +4,10 @@
 
 must not panic
 
-import ./parse/boundary { Scanner }
+part receipt, proofs/reading
+
+import ./parse/body { Body, first_start }
+import ./parse/boundary { Found, Scanner, may_be_boundary }
 import ./parse/file_name
 import ./parse/headers { Part }
 import ./parse/parameters { blank }
@@ -56,10 +59,19 @@ pub type Splitter {
   header_bytes: List<u8> = [],
   // Whether a part has begun, and the server is waiting for the rest of it.
   is_delivering: Bool = false,
+  receipt: ProofOnly<Receipt> = proof_only(Receipt {}),
 }
   claim @header_bytes.size <= @max_header_bytes
 
 spec fn Splitter.is_closed(self) -> Bool { @state is :closing_line | :epilogue }
+
+// Whether the splitter has read the start of this body, and has owed the server nothing since.
+spec fn Splitter.is_reading(self, body: Body) -> Bool { @fits(body, @receipt) }
+
+// The same, and these are the body's next bytes.
+spec fn Splitter.expects(self, body: Body, chunk: [u8]) -> Bool {
+  @is_reading(body) and body.has(chunk, @receipt.position)
+}
 
 // Takes the value of the request's Content-Type header. A part's headers are kept in memory until
 // they end, so they're limited to `max_header_bytes`, counting the blank line after them.
@@ -69,6 +81,15 @@ export fn Splitter.new(
 ) -> Splitter fails Problem {
   claim if succeeds {
     not result.is_closed() and result.max_header_bytes == max_header_bytes
+  }
+
+  // It's ready to read any body that has the request's boundary.
+  claim if succeeds {
+    result.receipt == Receipt {}
+      and headers.read_boundary(content_type) returns boundary_text
+      and every sent: List<u8> {
+        result.is_reading(Body.of(sent, boundary_text, max_header_bytes))
+      }
   }
 
   var scanner = Scanner.new(headers.read_boundary(content_type))
@@ -86,12 +107,25 @@ export fn Splitter.push(edit self, chunk: [u8], on_event: fn(Event) -> Reply) ->
 
   claim @max_header_bytes == old @max_header_bytes
 
+  // Whatever the body is, if this is its next chunk, then each event is the one that's due.
+  claim before deliver(receipt, event, _) {
+    every body: Body {
+      if (old self).expects(body, chunk) { receipt.is_due(body, event) }
+    }
+  }
+
+  claim every body: Body {
+    if (old self).expects(body, chunk) and succeeds { @is_reading(body) }
+  }
+
+  claim if succeeds { @receipt.position == old @receipt.position + result.used }
+
   // A pause takes effect at once, and is reported.
-  claim before deliver(_, _) { not (deliver returned :pause) }
+  claim before deliver(_, _, _) { not (deliver returned :pause) }
   claim if succeeds { result.is_paused == (deliver returned :pause) }
 
   // The server is never given a file name that has a directory.
-  claim before deliver(event, _) { has_no_directory(event) }
+  claim before deliver(_, event, _) { has_no_directory(event) }
 
   // Only a closing boundary makes a body complete.
   claim if @is_closed() and not (old self).is_closed() {
@@ -110,6 +144,10 @@ export fn Splitter.push(edit self, chunk: [u8], on_event: fn(Event) -> Reply) ->
   var used = 0
   while used < chunk.size {
     invariant Splitter.step.calls.size <= 2 * used + if @scanner.held.is_empty() { 1 } else { 0 }
+    invariant @receipt.position == old @receipt.position + used
+    invariant every body: Body {
+      if (old self).expects(body, chunk) { @is_reading(body) }
+    }
 
     step = @step(chunk[used..]) catch problem {
       @state = :failed(problem)
@@ -117,10 +155,11 @@ export fn Splitter.push(edit self, chunk: [u8], on_event: fn(Event) -> Reply) ->
     }
 
     used += step.used
+    @receipt = proof_only(@receipt.after_reading(step.used))
     reply = match take step.output {
       :nothing => continue
-      :event(event) => deliver(event, on_event)
-      :released(bytes) => deliver(:content(bytes), on_event)
+      :event(event) => deliver(edit @receipt, event, on_event)
+      :released(bytes) => deliver(edit @receipt, :content(bytes), on_event)
     }
 
     match reply {
@@ -133,8 +172,14 @@ export fn Splitter.push(edit self, chunk: [u8], on_event: fn(Event) -> Reply) ->
   Progress { used, is_paused: false }
 }
 
-// Every event goes through here, so that claims can speak of them.
-fn deliver(event: Event, on_event: fn(Event) -> Reply) -> Reply { on_event(event) }
+// Every event goes through here, so that claims can speak of them. The proofs take it on trust that
+// this calls `on_event` once with the event, and that nothing else calls it.
+fn deliver(edit receipt: ProofOnly<Receipt>, event: Event, on_event: fn(Event) -> Reply) -> Reply {
+  reply = on_event(event)
+  receipt = proof_only(receipt.after_event(event))
+  if reply is :skip { receipt = proof_only(receipt.after_skip()) }
+  reply
+}
 
 spec fn has_no_directory(event: Event) -> Bool {
   if event is :part_begin(part) and part.file_name is some(name) {
@@ -147,9 +192,14 @@ spec fn has_no_directory(event: Event) -> Bool {
 // Does what the reply `skip` does, for a server that decides between pushes, as it may in a pause.
 // It does nothing if no part is being delivered. Don't call it from the callback.
 export fn Splitter.skip_part(edit self) {
-  claim identical(self, Splitter { ..old self, is_delivering: false })
+  claim identical(self, Splitter { ..old self, is_delivering: false, receipt: @receipt })
+  claim @receipt == (old @receipt).after_skip()
+  claim every body: Body {
+    if (old self).is_reading(body) { @is_reading(body) }
+  }
 
   @is_delivering = false
+  @receipt = proof_only(@receipt.after_skip())
 }
 
 // Call this when the body has ended, and `push` has used all of it. It fails with `incomplete` if
@@ -206,6 +256,11 @@ fn Splitter.step(edit self, input: [u8]) -> Step {
     if @is_delivering { result.output is :event(:part_begin(_)) } else { result.output is :nothing }
   }
 
+  claim identical(@receipt, old @receipt)
+  claim every body: Body {
+    if (old self).expects(body, input) and succeeds { @fits_after(body, result) }
+  }
+
   match @state {
     :content => @read_content(input)
     :padding | :closing_line if blank.has(input[0]) => Step { used: input.skip(0, blank) }
@@ -231,8 +286,17 @@ fn Splitter.step(edit self, input: [u8]) -> Step {
 
 fn Splitter.read_content(edit self, input: [u8]) -> Step {
   require not input.is_empty()
+  proved require @state is :content
+  claim identical(@receipt, old @receipt)
+  claim every body: Body {
+    if (old self).expects(body, input) { @fits_after(body, result) }
+  }
 
-  match @scanner.scan(input) {
+  spec before = self
+  found = @scanner.scan(input)
+  proof is_found_in_body(before, input, found)
+
+  match take found {
     :content(used) if @is_delivering => Step { used, output: :event(:content(input[..used])) }
     :content(used) => Step { used }
     :released(bytes) if @is_delivering and not bytes.is_empty() => {
@@ -255,6 +319,12 @@ fn Splitter.end_part(edit self, next: State) -> Output {
 }
 
 fn Splitter.read_header_line(edit self, input: [u8]) -> Step {
+  proved require @state is :headers
+  claim identical(@receipt, old @receipt)
+  claim every body: Body {
+    if (old self).expects(body, input) and succeeds { @fits_after(body, result) }
+  }
+
   used = if input.find('\n') is some(line_feed) { line_feed + 1 } else { input.size }
   if used > @max_header_bytes - @header_bytes.size { fail Problem.headers_too_large }
   @header_bytes.extend(input[..used])

@@ -76,23 +76,26 @@ pub fn Scanner.start_line(edit self) {
   @implied = 2
 }
 
-pub fn Scanner.scan(edit self, input: [u8]) -> Found {
-  require not input.is_empty()
-  spec stream = old @held + input
-
-  // Every byte is accounted for, and content is never the start of a boundary.
-  claim match result {
-    :content(size) => (old @held).is_empty()
+// Every byte is accounted for, and content is never the start of a boundary.
+pub spec fn Scanner.may_find(self, input: [u8], found: Found) -> Bool {
+  stream = @held + input
+  match found {
+    :content(size) => @held.is_empty()
       and 0 < size <= input.size
       and every at in 0..size { not may_be_boundary(@delimiter, input[at..]) }
-    :released(bytes) => not (old @held).is_empty()
-      and bytes == (old @held)[old @implied..]
-      and every at in 0..old @held.size { not may_be_boundary(@delimiter, stream[at..]) }
-    :held => @held == stream and @implied == old @implied
+    :released(bytes) => not @held.is_empty()
+      and bytes == @held[@implied..]
+      and every at in 0..@held.size { not may_be_boundary(@delimiter, stream[at..]) }
+    :held => is_unfinished(@delimiter, stream)
     :boundary(ending, size) =>
-      0 < size <= input.size and old @held + input[..size] == @delimiter + ending.text.bytes
+      0 < size <= input.size and @held + input[..size] == @delimiter + ending.text.bytes
   }
+}
 
+pub fn Scanner.scan(edit self, input: [u8]) -> Found {
+  require not input.is_empty()
+  claim (old self).may_find(input, result)
+  claim if result is :held { @held == old @held + input and @implied == old @implied }
   claim result is :held or (@held.is_empty() and @implied == 0)
 
   if @held.is_empty() {

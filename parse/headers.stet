@@ -22,6 +22,8 @@ pub data Part {
 // Returns the boundary string from the value of a request's Content-Type header.
 pub fn read_boundary(content_type: [u8]) -> List<u8> {
   claim if succeeds { not result.has('\r') }
+  claim never panics
+  claim terminates
 
   if not parameters.has_kind(content_type, "multipart/form-data") { fail Problem.not_form_data }
   all = parameters.parse(content_type, ["boundary"]) else fail Problem.bad_content_type
@@ -38,6 +40,8 @@ pub fn read_boundary(content_type: [u8]) -> List<u8> {
 // Reads a part's header lines, which are separated by CR LF.
 pub fn read_part(lines: [u8]) -> Part {
   claim if succeeds and result.file_name is some(name) { file_name.is_bare(name) }
+  claim never panics
+  claim terminates
 
   // A line that begins with a blank continues the one above.
   unfolded = lines.replace("\r\n ", " ").replace("\r\n\t", "\t")

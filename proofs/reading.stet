@@ -1,0 +1,98 @@
+// How the splitter's state follows from the body, which is what carries a proof from one step to
+// the next.
+
+part of upload
+
+// Whether the splitter has read `body` rightly so far, and has given the server what `receipt`
+// says.
+spec fn Splitter.fits(self, body: Body, receipt: Receipt) -> Bool {
+  start = receipt.start
+  at = receipt.position
+  has_all_content = not receipt.is_open or receipt.content == body.content(start)
+  body.delimiter == @scanner.delimiter
+    and body.max_header_bytes == @max_header_bytes
+    and first_start <= start <= at <= body.bytes.size
+    and @is_delivering == receipt.is_open
+    and (@state is :headers | :failed(_) or @header_bytes.is_empty())
+    and match @state {
+      :content => fits_content(@scanner, body, receipt)
+      :padding => not body.is_last(start)
+        and body.delimiter_end(start) < at <= body.line_end(start)
+        and has_all_content
+      :line_feed => not body.is_last(start)
+        and at == body.line_end(start) + 1
+        and body.bytes[at - 1] == '\r'
+        and has_all_content
+      :headers => body.has_headers(start)
+        and body.headers_start(start) <= at < body.next_start(start)
+        and @header_bytes == body.between(body.headers_start(start), at)
+        and not receipt.is_open
+      :closing_line => body.is_last(start)
+        and body.delimiter_end(start) + 2 <= at <= body.line_end(start)
+        and not receipt.is_open
+      :epilogue => body.is_last(start) and not receipt.is_open
+      :failed(_) => true
+    }
+}
+
+spec fn fits_content(scanner: Scanner, body: Body, receipt: Receipt) -> Bool {
+  held_at = receipt.position - scanner.held.size
+  body.has(scanner.held, held_at)
+    and held_at <= body.boundary(receipt.start)
+    and (if scanner.implied == 0 {
+      held_at >= receipt.start
+    } else {
+      scanner.implied == 2 and held_at == receipt.start - 2
+    })
+    and (not receipt.is_open or receipt.content == body.between(receipt.start, held_at))
+}
+
+// Whether a step's output is due, and leaves a splitter that still fits.
+spec fn Splitter.fits_after(self, body: Body, step: Step) -> Bool {
+  receipt = @receipt.after_reading(step.used)
+  match step.output {
+    :nothing => @fits(body, receipt)
+    :event(event) => receipt.is_due(body, event) and @fits(body, receipt.after_event(event))
+    :released(bytes) =>
+      receipt.is_due(body, :content(bytes)) and @fits(body, receipt.after_event(:content(bytes)))
+  }
+}
+
+// The scanner only sees some of the body, but what it rules out there is ruled out in the whole.
+proof fn rules_out(body: Body, seen: [u8], at: Int, size: Int) {
+  require body.has(seen, at), 0 <= size <= seen.size
+  require every offset in 0..size { not may_be_boundary(body.delimiter, seen[offset..]) }
+  claim every place in at..at + size { not body.has_boundary(place) } by {
+    is_no_boundary(body, seen[place - at..], place)
+  }
+}
+
+proof fn is_no_boundary(body: Body, seen: [u8], at: Int) {
+  require body.has(seen, at), not may_be_boundary(body.delimiter, seen)
+  claim not body.has_boundary(at)
+}
+
+proof fn is_found_in_body(before: Splitter, input: [u8], found: Found) {
+  require before.scanner.may_find(input, found), before.state is :content
+
+  spec (at, start, held) = (before.receipt.position, before.receipt.start, before.scanner.held)
+  claim every body: Body {
+    if before.expects(body, input) {
+      match found {
+        :content(size) => at + size <= body.boundary(start)
+        :released(_) => at <= body.boundary(start)
+        :held => body.has(held + input, at - held.size)
+        :boundary(ending, _) => body.boundary(start) == at - held.size
+          and body.has(ending.text, body.delimiter_end(start))
+      }
+    }
+  } by {
+    prove body.has(held + input, at - held.size)
+    if found is :content(size) { rules_out(body, input, at, size) }
+    if found is :released(_) { rules_out(body, held + input, at - held.size, held.size) }
+    if found is :boundary(ending, _) {
+      prove body.has(body.delimiter + ending.text.bytes, at - held.size)
+      prove body.has_boundary(at - held.size)
+    }
+  }
+}
