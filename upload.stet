@@ -115,7 +115,9 @@ export fn Splitter.push(edit self, chunk: [u8], on_event: fn(Event) -> Reply) ->
   }
 
   claim every body: Body {
-    if (old self).expects(body, chunk) and succeeds { @is_reading(body) }
+    if (old self).expects(body, chunk) {
+      @is_reading(body) and if fails problem { body.problem() == problem }
+    }
   }
 
   claim if succeeds { @receipt.position == old @receipt.position + result.used }
@@ -209,6 +211,18 @@ export fn Splitter.finish(self) fails Problem {
   claim if not @is_closed() and @state is not :failed(_) { fails Problem.incomplete }
   claim if @state is :failed(problem) { fails problem }
 
+  // Once a whole body has been used, this accepts it if it's good, and otherwise says why not.
+  claim every body: Body {
+    if @is_reading(body) and @receipt.position == body.bytes.size {
+      if fails problem { body.problem() == problem } else { body.problem() is none }
+    }
+  }
+
+  // If it succeeds, no part is still to begin or to end.
+  claim every body: Body {
+    if @is_reading(body) and succeeds { body.is_last(@receipt.start) and not @receipt.is_open }
+  }
+
   match @state {
     :closing_line | :epilogue => {}
     :content | :padding | :line_feed | :headers => fail Problem.incomplete
@@ -258,7 +272,9 @@ fn Splitter.step(edit self, input: [u8]) -> Step {
 
   claim identical(@receipt, old @receipt)
   claim every body: Body {
-    if (old self).expects(body, input) and succeeds { @fits_after(body, result) }
+    if (old self).expects(body, input) {
+      (succeeds and @fits_after(body, result)) or (fails problem and @fits_refusal(body, problem))
+    }
   }
 
   match @state {
@@ -322,10 +338,13 @@ fn Splitter.read_header_line(edit self, input: [u8]) -> Step {
   proved require @state is :headers
   claim identical(@receipt, old @receipt)
   claim every body: Body {
-    if (old self).expects(body, input) and succeeds { @fits_after(body, result) }
+    if (old self).expects(body, input) {
+      (succeeds and @fits_after(body, result)) or (fails problem and @fits_refusal(body, problem))
+    }
   }
 
   used = if input.find('\n') is some(line_feed) { line_feed + 1 } else { input.size }
+  proof gathers_line(self, input, used)
   if used > @max_header_bytes - @header_bytes.size { fail Problem.headers_too_large }
   @header_bytes.extend(input[..used])
   if @header_bytes != "\r\n".bytes and not @header_bytes.ends_with("\r\n\r\n") {

@@ -5,6 +5,8 @@
 // section has the closing boundary. A section is named by `start`, the position of its first byte.
 
 import ./boundary { Ending }
+import ./headers
+import ./problem { Problem }
 
 // `bytes` has a line break in front of what was sent, so that every section comes after one.
 pub spec data Body { bytes: [u8], delimiter: [u8], max_header_bytes: Int }
@@ -89,3 +91,35 @@ pub spec fn Body.certain_end(self, start: Int) -> Int? {
   if @is_last(start) { return @delimiter_end(start) + 2 }
   if @has_headers(start) { @headers_start(start) } else { none }
 }
+
+// What's wrong with a section, if anything.
+pub spec fn Body.problem_in(self, start: Int) -> Problem? {
+  after_line = @between(@line_end(start), @bytes.size)
+  if @is_last(start) {
+    return if after_line.is_empty() or after_line[0] is '\r' | '\n' {
+      none
+    } else {
+      :bad_boundary_line
+    }
+  }
+
+  if not @has_headers(start) {
+    return if after_line.is_prefix_of("\r") { :incomplete } else { :bad_boundary_line }
+  }
+
+  // No list can be longer than `max_items`.
+  if @headers(start).size > min(@max_header_bytes, Size.max_items()) { return :headers_too_large }
+  if @next_start(start) > @bytes.size { return :incomplete }
+  if headers.read_part(@headers(start)) fails problem { problem } else { none }
+}
+
+// The first problem in this section or a later one.
+pub spec fn Body.problem_from(self, start: Int) -> Problem? {
+  decreases @bytes.size - start
+
+  if @problem_in(start) is some(problem) { return problem }
+  if @is_last(start) { none } else { @problem_from(@next_start(start)) }
+}
+
+// Why the body should be refused. It's none for a whole form that's well formed.
+pub spec fn Body.problem(self) -> Problem? { @problem_from(first_start) }

@@ -12,6 +12,7 @@ spec fn Splitter.fits(self, body: Body, receipt: Receipt) -> Bool {
   body.delimiter == @scanner.delimiter
     and body.max_header_bytes == @max_header_bytes
     and first_start <= start <= at <= body.bytes.size
+    and body.problem_from(start) == body.problem()
     and @is_delivering == receipt.is_open
     and (@state is :headers | :failed(_) or @header_bytes.is_empty())
     and match @state {
@@ -30,8 +31,8 @@ spec fn Splitter.fits(self, body: Body, receipt: Receipt) -> Bool {
       :closing_line => body.is_last(start)
         and body.delimiter_end(start) + 2 <= at <= body.line_end(start)
         and not receipt.is_open
-      :epilogue => body.is_last(start) and not receipt.is_open
-      :failed(_) => true
+      :epilogue => body.is_last(start) and body.problem_in(start) is none and not receipt.is_open
+      :failed(problem) => body.problem_in(start) == problem
     }
 }
 
@@ -56,6 +57,10 @@ spec fn Splitter.fits_after(self, body: Body, step: Step) -> Bool {
     :released(bytes) =>
       receipt.is_due(body, :content(bytes)) and @fits(body, receipt.after_event(:content(bytes)))
   }
+}
+
+spec fn Splitter.fits_refusal(self, body: Body, problem: Problem) -> Bool {
+  Splitter { ..self, state: :failed(problem) }.fits(body, @receipt)
 }
 
 // The scanner only sees some of the body, but what it rules out there is ruled out in the whole.
@@ -94,5 +99,33 @@ proof fn is_found_in_body(before: Splitter, input: [u8], found: Found) {
       prove body.has(body.delimiter + ending.text.bytes, at - held.size)
       prove body.has_boundary(at - held.size)
     }
+  }
+}
+
+// Headers are gathered a line at a time, so they never run past their blank line.
+proof fn gathers_line(before: Splitter, input: [u8], used: Int) {
+  require before.state is :headers, 0 <= used <= input.size
+  require every at in 0..used - 1 { input[at] != '\n' }
+
+  spec (start, end) = (before.receipt.start, before.receipt.position + used)
+  spec lines = before.header_bytes + input[..used]
+  spec is_whole = lines == "\r\n".bytes or appears_at(lines, "\r\n\r\n", lines.size - 4)
+  claim every body: Body {
+    if before.expects(body, input) {
+      lines == body.between(body.headers_start(start), end)
+        and end <= body.next_start(start)
+        and is_whole == (end == body.next_start(start))
+    }
+  } by {
+    prove lines == body.between(body.headers_start(start), end)
+    prove end <= body.next_start(start) by {
+      if body.next_start(start) < end {
+        prove body.bytes[body.next_start(start) - 1] == '\n'
+        prove input[body.next_start(start) - 1 - before.receipt.position] == '\n'
+      }
+    }
+
+    prove if is_whole { body.has("\r\n\r\n", end - 4) }
+    prove if end == body.next_start(start) { is_whole }
   }
 }
