@@ -44,3 +44,21 @@ spec fn Receipt.is_due(self, body: Body, event: Event) -> Bool {
       @is_open and body.certain_end(@start) == @position and @content == body.content(@start)
   }
 }
+
+// Whether the server has been given all that could be known from the bytes that were read.
+spec fn Receipt.is_up_to_date(self, body: Body) -> Bool {
+  opaque
+
+  owes_begin = body.has_headers(@start) and body.next_start(@start) <= @position
+  owes_end = body.certain_end(@start) is some(end) and end <= @position
+
+  // Before there's any content, a boundary could use the line break that ended the headers.
+  owes_content = not may_be_boundary(
+    body.delimiter,
+    body.between(@start + @content.size, @position),
+  )
+    and not (@content.is_empty()
+      and may_be_boundary(body.delimiter, body.between(@start - 2, @position)))
+
+  not owes_begin and not (@is_open and (owes_end or owes_content))
+}

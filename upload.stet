@@ -120,6 +120,11 @@ export fn Splitter.push(edit self, chunk: [u8], on_event: fn(Event) -> Reply) ->
     }
   }
 
+  // When it returns or fails, no event is overdue.
+  claim every body: Body {
+    if (old self).expects(body, chunk) { @receipt.is_up_to_date(body) }
+  }
+
   claim if succeeds { @receipt.position == old @receipt.position + result.used }
 
   // A pause takes effect at once, and is reported.
@@ -263,6 +268,14 @@ fn Splitter.step(edit self, input: [u8]) -> Step {
     succeeds
       and @is_delivering
       and (old self).waiting() + input[..result.used] == result.output.bytes() + @waiting()
+  }
+
+  // These spare the proof of `push` from reading this function.
+  claim @max_header_bytes == old @max_header_bytes and (@state is not :failed(_) or fails)
+  claim if succeeds { result.used <= input.size }
+  claim if succeeds and result.output is :event(event) { has_no_directory(event) }
+  claim if @is_closed() and not (old self).is_closed() {
+    Scanner.scan returned :boundary(:dashes, _)
   }
 
   // After a skip, the next event is the beginning of another part.

@@ -12,6 +12,7 @@ spec fn Splitter.fits(self, body: Body, receipt: Receipt) -> Bool {
   body.delimiter == @scanner.delimiter
     and body.max_header_bytes == @max_header_bytes
     and first_start <= start <= at <= body.bytes.size
+    and body.has("\r\n", start - 2)
     and body.problem_from(start) == body.problem()
     and @is_delivering == receipt.is_open
     and (@state is :headers | :failed(_) or @header_bytes.is_empty())
@@ -32,7 +33,7 @@ spec fn Splitter.fits(self, body: Body, receipt: Receipt) -> Bool {
         and body.delimiter_end(start) + 2 <= at <= body.line_end(start)
         and not receipt.is_open
       :epilogue => body.is_last(start) and body.problem_in(start) is none and not receipt.is_open
-      :failed(problem) => body.problem_in(start) == problem
+      :failed(problem) => body.problem_in(start) == problem and receipt.is_up_to_date(body)
     }
 }
 
@@ -128,4 +129,31 @@ proof fn gathers_line(before: Splitter, input: [u8], used: Int) {
     prove if is_whole { body.has("\r\n\r\n", end - 4) }
     prove if end == body.next_start(start) { is_whole }
   }
+}
+
+proof fn owes_nothing(splitter: Splitter, body: Body, receipt: Receipt) {
+  about splitter.fits(body, receipt)
+
+  require splitter.fits(body, receipt)
+
+  spec start = receipt.start
+  claim receipt.is_up_to_date(body) by {
+    unfold receipt.is_up_to_date(body)
+    if splitter.state is :content {
+      prove body.between(receipt.position - splitter.scanner.held.size, receipt.position)
+        == splitter.scanner.held
+      prove may_be_boundary(body.delimiter, splitter.scanner.held)
+      prove receipt.position < body.delimiter_end(start) + 2
+    }
+
+    if splitter.state is :padding | :line_feed {
+      prove body.boundary(start) != start - 1
+      is_seen_as_boundary(body, body.boundary(start), receipt.position)
+    }
+  }
+}
+
+proof fn is_seen_as_boundary(body: Body, at: Int, end: Int) {
+  require body.has_boundary(at), at <= end <= body.bytes.size
+  claim may_be_boundary(body.delimiter, body.between(at, end))
 }
