@@ -127,6 +127,9 @@ export fn Splitter.push(edit self, chunk: [u8], on_event: fn(Event) -> Reply) ->
 
   claim if succeeds { @receipt.position == old @receipt.position + result.used }
 
+  // Only the server decides to skip a part.
+  claim before Splitter.skip_part(_) { last deliver returned :skip }
+
   // A pause takes effect at once, and is reported.
   claim before deliver(_, _, _) { not (deliver returned :pause) }
   claim if succeeds { result.is_paused == (deliver returned :pause) }
