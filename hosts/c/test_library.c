@@ -121,6 +121,18 @@ static void test_a_connection_that_drops_anywhere(void) {
   }
 }
 
+static void test_a_skip_during_a_pause(void) {
+  Connection connection = {.splitter = new_splitter(), .reply = upload_Reply_pause};
+  while (connection.used < body_size) {
+    push_next(&connection, 1);
+    if (!strcmp(connection.shown, "<a>on")) upload_Splitter_skip_part(&connection.splitter);
+  }
+
+  assert(upload_Splitter_finish(&connection.splitter).kind == upload_NothingOrProblem_ok);
+  assert(!strcmp(connection.shown, "<a>on<skipped><c e.txt text/plain>three</>"));
+  upload_drop_Splitter(&connection.splitter);
+}
+
 static void test_null_for_empty_bytes(void) {
   upload_Bytes nothing = {NULL, 0};
   upload_SplitterOrProblem made = upload_Splitter_new(nothing, 200);
@@ -147,6 +159,7 @@ static void test_a_refused_body(void) {
 int main(void) {
   test_connections_on_several_threads();
   test_a_connection_that_drops_anywhere();
+  test_a_skip_during_a_pause();
   test_null_for_empty_bytes();
   test_a_refused_body();
   puts("test_library: passed");

@@ -3,6 +3,8 @@
 import os
 import pathlib
 import random
+import resource
+import signal
 import subprocess
 import tempfile
 import unittest
@@ -19,6 +21,11 @@ def file(name, content):
     return part(b'name="f"; filename="%s"' % name, content)
 
 
+def limit_file_size(size):
+    signal.signal(signal.SIGXFSZ, signal.SIG_IGN)
+    resource.setrlimit(resource.RLIMIT_FSIZE, (size, size))
+
+
 class SaveUpload(unittest.TestCase):
     def setUp(self):
         temporary = tempfile.TemporaryDirectory()
@@ -27,9 +34,9 @@ class SaveUpload(unittest.TestCase):
         self.folder = self.top / "uploads"
         self.folder.mkdir()
 
-    def save(self, body, content_type=CONTENT_TYPE):
+    def save(self, body, content_type=CONTENT_TYPE, **options):
         command = [os.environ["SAVE_UPLOAD"], self.folder, content_type]
-        done = subprocess.run(command, input=body, capture_output=True, timeout=60)
+        done = subprocess.run(command, input=body, capture_output=True, timeout=60, **options)
         return done.returncode, done.stdout.decode(), done.stderr.decode()
 
     def files(self):
@@ -57,6 +64,28 @@ class SaveUpload(unittest.TestCase):
         body = file(b"a", b"one") + file(b"b", b"two") + CLOSING
         self.assertEqual(self.save(body), (1, "saved 2-b\n", "save_upload: 1-a: File exists\n"))
         self.assertEqual(self.files(), {"1-a": b"old", "2-b": b"two"})
+
+    def test_a_file_that_cannot_be_written_is_removed(self):
+        # The last byte doesn't fit. The largest file also gets as far as a pause.
+        for size in [100, 1 << 20, 8 << 20]:
+            with self.subTest(size=size):
+                body = file(b"a", b"x" * size) + file(b"b", b"two") + CLOSING
+                done = self.save(body, preexec_fn=lambda: limit_file_size(size - 1))
+                self.assertEqual(done, (1, "saved 2-b\n", "save_upload: 1-a: File too large\n"))
+                self.assertEqual(self.files(), {"2-b": b"two"})
+                (self.folder / "2-b").unlink()
+
+    def test_a_file_that_a_refusal_cuts_off_is_removed(self):
+        message = "save_upload: a boundary has other text after it on its line\n"
+        body = file(b"a", b"one") + file(b"b", b"two\r\n--xyz three") + CLOSING
+        self.assertEqual(self.save(body), (1, "saved 1-a\n", message))
+        self.assertEqual(self.files(), {"1-a": b"one"})
+
+    def test_bad_arguments(self):
+        for arguments in [[], [self.folder], [self.top / "missing", CONTENT_TYPE]]:
+            command = [os.environ["SAVE_UPLOAD"], *arguments]
+            done = subprocess.run(command, input=CLOSING, capture_output=True, timeout=60)
+            self.assertEqual((done.returncode, done.stdout), (2, b""))
 
     def test_a_refusal_says_why(self):
         message = "save_upload: the request's Content-Type isn't multipart/form-data\n"
