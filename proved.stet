@@ -17,17 +17,9 @@ pub proof fn file_is_whole(body: Body, start: Int, file: [u8], ending: Ending) {
 
   end = start + file.size
   found = body.boundary(start)
-  prove body.between(start - 2, end) == lines
-  prove body.has(body.delimiter + ending.text.bytes, end)
-  prove body.has_boundary(end)
   if found < end {
-    prove body.has(body.delimiter, found)
-
     // A delimiter has only one carriage return, so it can't run on into the real one.
-    prove found + body.delimiter.size <= end by {
-      prove body.bytes[end] == '\r'
-      if end < found + body.delimiter.size { prove body.delimiter[end - found] == '\r' }
-    }
+    prove found + body.delimiter.size <= end
 
     prove appears_at(lines, body.delimiter, found - start + 2)
   }
@@ -46,12 +38,7 @@ proof fn closes_from(body: Body, start: Int) {
   decreases body.bytes.size - start
   claim any at in 0..body.bytes.size { body.has(body.delimiter + "--".bytes, at) }
 
-  if body.is_last(start) {
-    prove body.has(body.delimiter, body.boundary(start))
-    prove body.has(body.delimiter + "--".bytes, body.boundary(start))
-  } else {
-    closes_from(body, body.next_start(start))
-  }
+  if not body.is_last(start) { closes_from(body, body.next_start(start)) }
 }
 
 // If my connection drops, I'm never told that my form was malformed.
@@ -75,30 +62,16 @@ proof fn is_incomplete_from(body: Body, cut: Body, start: Int) {
 
   claim cut.problem_from(start) is none | some(:incomplete)
 
-  prove body.problem_in(start) is none
-  if cut.boundary(start) == size {
-    prove cut.problem_in(start) == :incomplete
-    return
-  }
+  // The cut comes before this section's boundary, so the body is incomplete.
+  if cut.boundary(start) == size { return }
 
+  // Otherwise the two find the same boundary, and agree as far as the cut.
   prove body.has_boundary(cut.boundary(start))
   prove cut.has_boundary(body.boundary(start))
   prove cut.boundary(start) == body.boundary(start)
   prove cut.is_last(start) == body.is_last(start)
-  prove cut.line_end(start) == min(body.line_end(start), size)
   prove every at in 0..size - 3 { cut.has("\r\n\r\n", at) == body.has("\r\n\r\n", at) }
-  if cut.is_last(start) {
-    prove cut.problem_in(start) is none
-  } else if not cut.has_headers(start) {
-    prove cut.problem_in(start) == :incomplete
-  } else if cut.next_start(start) > size {
-    prove not cut.has("\r\n\r\n", body.next_start(start) - 4)
-    prove body.next_start(start) > size
-    prove cut.problem_in(start) == :incomplete
-  } else {
-    prove cut.next_start(start) == body.next_start(start)
-    prove cut.headers(start) == body.headers(start)
-    prove cut.problem_in(start) is none
+  if cut.has_headers(start) and cut.next_start(start) <= size {
     is_incomplete_from(body, cut, cut.next_start(start))
   }
 }

@@ -65,7 +65,7 @@ pub type Splitter {
 
 spec fn Splitter.is_closed(self) -> Bool { @state is :closing_line | :epilogue }
 
-// Whether the splitter has read the start of this body, and has owed the server nothing since.
+// Whether the splitter's state and its receipt are right for this body, as far as it has read.
 spec fn Splitter.is_reading(self, body: Body) -> Bool { @fits(body, @receipt) }
 
 // The same, and these are the body's next bytes.

@@ -54,7 +54,7 @@ pub spec fn Body.find_blank_line(self, from: Int) -> Int {
   if @has("\r\n\r\n", from) { from } else { @find_blank_line(from + 1) }
 }
 
-// The bytes between two positions, or none if they're out of order or outside the body.
+// The bytes between two positions. It's empty if they're out of order or outside the body.
 pub spec fn Body.between(self, from: Int, to: Int) -> [u8] {
   if 0 <= from <= to <= @bytes.size { @bytes[from..to] } else { [] }
 }

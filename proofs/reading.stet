@@ -93,13 +93,8 @@ proof fn is_found_in_body(before: Splitter, input: [u8], found: Found) {
       }
     }
   } by {
-    prove body.has(held + input, at - held.size)
     if found is :content(size) { rules_out(body, input, at, size) }
     if found is :released(_) { rules_out(body, held + input, at - held.size, held.size) }
-    if found is :boundary(ending, _) {
-      prove body.has(body.delimiter + ending.text.bytes, at - held.size)
-      prove body.has_boundary(at - held.size)
-    }
   }
 }
 
@@ -118,16 +113,9 @@ proof fn gathers_line(before: Splitter, input: [u8], used: Int) {
         and is_whole == (end == body.next_start(start))
     }
   } by {
-    prove lines == body.between(body.headers_start(start), end)
     prove end <= body.next_start(start) by {
-      if body.next_start(start) < end {
-        prove body.bytes[body.next_start(start) - 1] == '\n'
-        prove input[body.next_start(start) - 1 - before.receipt.position] == '\n'
-      }
+      if body.next_start(start) < end { prove body.bytes[body.next_start(start) - 1] == '\n' }
     }
-
-    prove if is_whole { body.has("\r\n\r\n", end - 4) }
-    prove if end == body.next_start(start) { is_whole }
   }
 }
 
@@ -138,16 +126,7 @@ proof fn owes_nothing(splitter: Splitter, body: Body, receipt: Receipt) {
 
   spec start = receipt.start
   claim receipt.is_up_to_date(body) by {
-    unfold receipt.is_up_to_date(body)
-    if splitter.state is :content {
-      prove body.between(receipt.position - splitter.scanner.held.size, receipt.position)
-        == splitter.scanner.held
-      prove may_be_boundary(body.delimiter, splitter.scanner.held)
-      prove receipt.position < body.delimiter_end(start) + 2
-    }
-
     if splitter.state is :padding | :line_feed {
-      prove body.boundary(start) != start - 1
       is_seen_as_boundary(body, body.boundary(start), receipt.position)
     }
   }
