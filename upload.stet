@@ -147,7 +147,7 @@ export fn Splitter.push(edit self, chunk: [u8], on_event: fn(Event) -> Reply) ->
   claim if old @state is :failed(problem) { fails problem and deliver never called }
 
   // The loop comes to an end. This holds throughout a call, and not just when it returns.
-  claim before Splitter.step(_, _) { Splitter.step.calls.size <= 2 * chunk.size }
+  claim before Splitter.step(_, _) { Splitter.step.calls.size < 2 * chunk.size }
 
   if @state is :failed(problem) { fail problem }
 
