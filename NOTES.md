@@ -6,6 +6,7 @@
   body's boundary often begins with the outer one. A line that goes on with a blank or with `--`,
   and then with other text, is refused, since cutting the part there would lose the rest silently.
   After `--`, the part's end has already been reported when the refusal comes.
+  But a lone CR or LF after that `--` closes the form, so any text after it is ignored.
 - **Who keeps the rest of a chunk during a pause?** The server does, and pushes it again to resume.
   Otherwise the library would hold more than a possible boundary.
 
@@ -44,9 +45,10 @@
 **File names**
 - A part is a file if it has a `filename` of any kind. A `filename*` in UTF-8 wins over a plain one,
   and any other is passed over.
-- Only what follows the last `/` or `\` is kept. Colons, control characters and marks that change
-  the direction of text become `_`, and bytes that aren't UTF-8 become U+FFFD. Dots and spaces at
-  the end are dropped. If nothing is left, the file has no name.
+- Only what follows the last `/` or `\` is kept. Colons, control characters, Unicode's line and
+  paragraph separators, marks that change the direction of text and a few private-use characters
+  become `_`, and bytes that aren't UTF-8 become U+FFFD. Dots and spaces at the end are dropped. If
+  nothing is left, the file has no name.
 
 **The small caller**
 - It saves a file as `N-name`, never replaces one, and skips one that has no name. It removes a file

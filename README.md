@@ -50,25 +50,55 @@ Running out of memory aborts the process, unless the call is inside `upload_TRY`
 [NOTES.md](NOTES.md) says which bodies are refused, and how names are cleaned.
 
 ## What's proved
+[parse/body.stet](parse/body.stet) says what a whole body means, and [receipt.stet](receipt.stet)
+says which event is due next. These hold for every body, with any chunks, pauses and skips, so long
+as the server pushes the body in order and resumes with the bytes that weren't `used`:
+- Parts begin in order, and none is left out, up to the first problem. Each is described from its
+  own headers.
+- A part's content reaches the callback byte for byte, and no `content` event is empty. A file
+  stays whole however much of a boundary it has, if none of its lines begins with all of one.
+- `part_end` comes only at the part's boundary, and after all of its content. So a part that's cut
+  off never ends.
+- When `push` returns, it has delivered every event for the bytes that it used, apart from content
+  that might still be a boundary.
+- Nothing more of a skipped part is delivered, and the other parts arrive as they would have. No
+  part is skipped unless the server asks.
+- Once the whole body has been used, `finish` succeeds if it has no problem, and only then. A
+  refusal names the body's first problem. A body with no closing boundary is never accepted, and a
+  good form that's cut off before that is reported as incomplete.
+
+These hold whatever the server pushes:
 - A file name that the server is given is never empty, `.` or `..`, and has no slash, backslash,
-  colon or zero byte. That a good name is kept is only tested.
-- The search for boundaries never passes one off as content or finds one that isn't there. It holds
-  back only bytes that might still be a boundary. Within a part, each step of reading hands on the
-  bytes that it uses, unchanged and in order, or holds them back.
-- `finish` succeeds only after a closing boundary was found. That it succeeds for every good form
-  is only tested.
+  colon or zero byte.
 - After the callback asks for a pause, that push makes no more calls, and reports the pause. A push
   that succeeds without a pause reports that it used the whole chunk.
-- After `skip_part`, the next event is the beginning of another part.
-- No body makes the library panic, and it never gathers more than `max_header_bytes` of a part's
-  headers. Each step of reading ends, and either uses input or lets go of bytes that were held.
+- After a refusal nothing is delivered, and every later `push` and `finish` fails in the same way.
+- No body makes the library panic. A push takes at most two steps of reading for each byte, and
+  each step ends. That's no limit on its time, or on the callback's.
+- The library holds back less than one boundary, and never gathers more than `max_header_bytes` of
+  a part's headers. No call changes that limit.
+
+Where the proofs stop:
+- They take `read_boundary` and `read_part` as the meaning of headers, so a mistake in reading a
+  header would pass them. They find where a part's headers are, but not whether they're good.
+- They note each event in `deliver`. That it passes the event to the callback once, and that nothing
+  else calls the callback, is only tested.
+- They're about the Stet source, and assume that memory doesn't run out and that the server does
+  its part, as listed above.
+
+`stet prove --list-claims` lists the claims. So does a release's upload.h, for the exports. A plain
+`stet build` proves nothing, so its header calls them all "not proved".
+
+## What's checked at run time
+That the numbers and cases that C passes in are in range: `max_header_bytes`, the callback's reply,
+and the problem that's given to `describe`. A bad one aborts the process, outside `upload_TRY`.
 
 ## What's only tested
-- That those steps add up to whole parts at the callback, with any chunks, pauses and skips, and
-  that a part that's cut off never ends. Generated forms are compared with what was sent, and with
-  a plain version (tests/model.tests).
-- Reading the boundary, the names and the types from headers, including forms that curl, Go and Node
-  sent, and which bodies are refused.
+- Reading the boundary, the names and the types from headers, and which headers are refused. The
+  tests have generated headers (tests/part_headers.tests), and forms that curl, Go and Node sent.
+- That a good file name is kept, and which characters are replaced.
+- That a real callback gets what the proofs say. Generated forms, whole, cut and damaged, are
+  compared with what was sent, and with a plain version (tests/model.tests).
 - The C interface and the small caller, which test/hosts.sh builds and runs. It needs cc with its
   sanitizers, and python3.
 - Speed and memory. A 5 GiB file and a set of hostile bodies add less than 4 MiB to the process. On
