@@ -197,7 +197,10 @@ table Chunk | size: Size {
 
 // How a server drives the splitter. It takes chunk sizes from the list and then `last_chunk`, and
 // starts again. It takes pauses in the same way, and has one item of `skips` for each part.
-data Server { chunk_sizes: List<u8>, last_chunk: Chunk, pauses: List<Bool>, skips: List<Skip?> }
+data Server { chunk_sizes: ChunkSizes, last_chunk: Chunk, pauses: List<Bool>, skips: List<Skip?> }
+
+// The sizes may all be zero, so a long list could mean thousands of empty pushes for each byte.
+type ChunkSizes = List<u8> where it.size <= 20
 
 fn Server.skip_of(self, part: Int) -> Skip? { try @skips.get(part) }
 
