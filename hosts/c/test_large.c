@@ -29,9 +29,9 @@ static void push(upload_Splitter *splitter, upload_Bytes chunk, Totals *totals) 
 }
 
 // Sends a part that has `megabytes` of `pattern` repeated after its first byte. One copy of the
-// pattern should add `each` to the totals.
-static void run(const char *title, const char *boundary, upload_Bytes pattern, Totals each,
-                uint64_t megabytes, size_t chunk_size) {
+// pattern should add `each` to the totals. Returns the speed, in MB for each second of CPU time.
+static double run(const char *title, const char *boundary, upload_Bytes pattern, Totals each,
+                  uint64_t megabytes, size_t chunk_size) {
   static uint8_t block[max_chunk_size];
   static char text[max_chunk_size];
   size_t copies = sizeof block / pattern.size, block_size = copies * pattern.size;
@@ -61,12 +61,23 @@ static void run(const char *title, const char *boundary, upload_Bytes pattern, T
   assert(totals.parts == 1 + blocks * copies * each.parts);
   assert(totals.content_bytes == 1 + blocks * copies * each.content_bytes);
   double seconds = (double)(clock() - start) / CLOCKS_PER_SEC;
-  printf("%-36s %8.0f MB/s\n", title, blocks * block_size / seconds / 1e6);
+  double speed = blocks * block_size / seconds / 1e6;
+  printf("%-36s %8.0f MB/s\n", title, speed);
+  return speed;
 }
 
-static void run_content(const char *title, const char *boundary, upload_Bytes pattern,
-                        uint64_t megabytes, size_t chunk_size) {
-  run(title, boundary, pattern, (Totals){0, pattern.size}, megabytes, chunk_size);
+static double run_content(const char *title, const char *boundary, upload_Bytes pattern,
+                          uint64_t megabytes, size_t chunk_size) {
+  return run(title, boundary, pattern, (Totals){0, pattern.size}, megabytes, chunk_size);
+}
+
+// Sends content that's all near-boundaries, a byte at a time, and returns the speed.
+static double run_trickle(const char *title, size_t boundary_size) {
+  static char boundary[max_chunk_size], nearly[max_chunk_size + 8];
+  memset(boundary, 'b', boundary_size);
+  boundary[boundary_size] = 0;
+  sprintf(nearly, "\r\n--%s!", boundary);
+  return run_content(title, boundary, TEXT(nearly), 4, 1);
 }
 
 static long peak_kilobytes(void) {
@@ -93,6 +104,10 @@ int main(void) {
   run_content("nearly boundaries, a long one", long_boundary, TEXT(nearly), 64, max_chunk_size);
   run_content("the same in 1-byte chunks", long_boundary, TEXT(nearly), 1, 1);
   run_content("a long boundary, and only returns", long_boundary, TEXT("\r"), 64, max_chunk_size);
+
+  // The client chooses the boundary, so a long one mustn't make each byte cost more.
+  double usual_speed = run_trickle("1-byte chunks, a 70-byte boundary", 70);
+  assert(run_trickle("1-byte chunks, a 64 KB boundary", 64000) > usual_speed / 5);
 
   upload_Bytes field = TEXT("\r\n--" BOUNDARY "\r\n" HEAD "\r\n\r\nvalue");
   run("a million small fields", BOUNDARY, field, (Totals){1, 5}, 96, max_chunk_size);
