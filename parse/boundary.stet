@@ -102,12 +102,13 @@ pub fn Scanner.scan(edit self, input: [u8]) -> Found {
 
   // The work is in proportion to the bytes that are dealt with, and a look ahead into the input of
   // one delimiter at most. So it doesn't grow with bytes that stay held, or that are far ahead.
-  claim cost.steps() <= 200 * match result {
-    :content(size) => min(size + @delimiter.size, input.size)
-    :released(_) => (old @held).size + min(@delimiter.size, input.size)
-    :held => input.size
-    :boundary(_, size) => size
-  }
+  claim cost.steps()
+    <= 200 * match result {
+      :content(size) => min(size + @delimiter.size, input.size)
+      :released(_) => (old @held).size + min(@delimiter.size, input.size)
+      :held => input.size
+      :boundary(_, size) => size
+    }
 
   if @held.is_empty() {
     size = content_size(@delimiter, input)
@@ -116,7 +117,10 @@ pub fn Scanner.scan(edit self, input: [u8]) -> Found {
 
   held_size = @held.size
   @held.extend(input.first_items(@delimiter.size + max_ending_size - held_size))
-  found: Found = match classify(@delimiter, @held) {
+
+  // The client chooses how long a boundary is, so bytes that have matched aren't compared again.
+  matched = min(held_size, @delimiter.size)
+  found: Found = match classify(@delimiter[matched..], @held[matched..]) {
     :undecided => return :held
     :boundary(ending) => :boundary(ending, @delimiter.size + ending.text.size - held_size)
 
@@ -131,7 +135,7 @@ pub fn Scanner.scan(edit self, input: [u8]) -> Found {
 
 type Start = boundary(Ending) | undecided | content
 
-// Says what the bytes begin with.
+// Says what the bytes begin with. Both arguments may leave out a start that they have in common.
 fn classify(delimiter: [u8], bytes: [u8]) -> Start {
   claim match result {
     :boundary(ending) => (delimiter + ending.text.bytes).is_prefix_of(bytes)
