@@ -44,9 +44,15 @@ class SaveUpload(unittest.TestCase):
         return {path.name: path.read_bytes() for path in self.folder.iterdir()}
 
     def test_prints_fields_and_saves_files_inside_the_folder(self):
-        body = part(b"name=title", b"Hi") + file(b"../a.txt", b"\0\r\n--xy") + file(b"", b"unsaved")
+        body = part(b"name=title", b"Hi") + file(b"../a.txt", b"\0\r\n--xy") + file(b"", b"")
         self.assertEqual(self.save(body + CLOSING), (0, "title = Hi\nsaved 1-a.txt\n", ""))
         self.assertEqual(self.files(), {"1-a.txt": b"\0\r\n--xy"})
+
+    def test_a_file_with_no_usable_name_is_reported(self):
+        body = file(b"...", b"one") + file(b"b", b"two") + CLOSING
+        message = "save_upload: a file has no usable name\n"
+        self.assertEqual(self.save(body), (1, "saved 1-b\n", message))
+        self.assertEqual(self.files(), {"1-b": b"two"})
 
     def test_a_file_is_whole_after_several_pauses(self):
         content = random.Random(1).randbytes(20 << 20).replace(b"\0", b"\r\n--xyz-!")
