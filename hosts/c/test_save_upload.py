@@ -54,6 +54,23 @@ class SaveUpload(unittest.TestCase):
         self.assertEqual(self.save(body), (1, "saved 1-b\n", message))
         self.assertEqual(self.files(), {"1-b": b"two"})
 
+    def test_every_file_is_either_saved_or_reported(self):
+        draw = random.Random(2)
+        keys = [b"filename=", b"filename*=utf-8''", b"filename*=latin1''", b"filename*0="]
+        pieces = [b"a", b".", b" ", b"/", b"\\", b":", b"%", b"%2F", b"\xff", b"x" * 255]
+        for _ in range(200):
+            contents = [b"file %d" % n * draw.choice([1, 20_000]) for n in range(draw.randrange(4))]
+            names = [b"".join(draw.choices(pieces, k=draw.randrange(4))) for _ in contents]
+            heads = [b"name=f; " + draw.choice(keys) + name for name in names]
+            code, _, errors = self.save(b"".join(map(part, heads, contents)) + CLOSING)
+
+            saved = self.files()
+            lost = set(contents) - set(saved.values())
+            self.assertEqual(len(saved) + len(lost), len(contents), heads)
+            self.assertEqual((code, errors.count("\n")), (1 if lost else 0, len(lost)), heads)
+            for name in saved:
+                (self.folder / name).unlink()
+
     def test_a_file_is_whole_after_several_pauses(self):
         content = random.Random(1).randbytes(20 << 20).replace(b"\0", b"\r\n--xyz-!")
         self.assertEqual(self.save(file(b"big", content) + CLOSING), (0, "saved 1-big\n", ""))
