@@ -51,7 +51,7 @@
   nothing is left, the file has no name.
 
 **The small caller**
-- It saves a file as `N-name`, never replaces one, and skips one that has no name. It removes a file
-  that's cut off, and keeps those before it.
+- It saves a file as `N-name`, and never replaces one. It skips one that has no name, and reports
+  that unless the file is empty. It removes a file that's cut off, and keeps those before it.
 - It exits with 1 if the form was refused or incomplete or a file wasn't saved, and 2 for bad
   arguments.

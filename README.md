@@ -42,7 +42,7 @@ What the server has to do:
   zero byte after them.
 - Discard a part that has no `part_end`, and accept the form only if `finish` succeeds.
 - Treat a file name as a suggestion. It has no directory, but it may be very long, already taken,
-  or special, as `.htaccess` and Windows' `NUL` are.
+  or special, as `.htaccess` and Windows' `NUL` are. A file may have content and no usable name.
 - Limit the size of a body and the number of its parts, if it wants to. The library doesn't.
 - Use a splitter on one thread at a time, and never from its own callback. Splitters share nothing.
 

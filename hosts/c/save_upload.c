@@ -18,7 +18,8 @@ enum { max_unsynced_bytes = 8 << 20 };
 
 typedef struct {
   int folder;
-  FILE *file;       // The file that's being written, or NULL in a field.
+  bool is_in_field;
+  FILE *file;       // The file that's being written, or NULL.
   char *file_name;  // Its name in the folder.
   size_t file_count, unsynced_bytes;
   bool has_failed;
@@ -69,16 +70,23 @@ static upload_Reply begin_file(Request *request, upload_Text name) {
 }
 
 static upload_Reply begin_part(Request *request, const upload_Part *part) {
+  request->is_in_field = !part->is_file;
   if (part->file_name.is_some) return begin_file(request, part->file_name.value);
-  if (part->is_file) return upload_Reply_skip;  // A browser sends this if no file was chosen.
-  printf("%.*s = ", (int)part->name.size, (const char *)part->name.data);
+  if (!part->is_file) printf("%.*s = ", (int)part->name.size, (const char *)part->name.data);
   return upload_Reply_proceed;
 }
 
 static upload_Reply write_content(Request *request, upload_Bytes bytes) {
-  if (!request->file) {
+  if (request->is_in_field) {
     fwrite(bytes.data, 1, bytes.size, stdout);
     return upload_Reply_proceed;
+  }
+
+  // A browser sends a file with no name if none was chosen, so it's only a loss if it has content.
+  if (!request->file) {
+    fputs("save_upload: a file has no usable name\n", stderr);
+    request->has_failed = true;
+    return upload_Reply_skip;
   }
 
   if (fwrite(bytes.data, bytes.size, 1, request->file) != 1) return give_up_on_file(request);
@@ -91,10 +99,10 @@ static upload_Reply end_part(Request *request) {
     bool is_written = fclose(request->file) == 0;
     request->file = NULL;
     if (!is_written) return give_up_on_file(request);
-    printf("saved %s", request->file_name);
+    printf("saved %s\n", request->file_name);
   }
 
-  putchar('\n');
+  if (request->is_in_field) putchar('\n');
   return upload_Reply_proceed;
 }
 
