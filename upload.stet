@@ -83,6 +83,9 @@ export fn Splitter.new(
     not result.is_closed() and result.max_header_bytes == max_header_bytes
   }
 
+  // A request is only refused for what's wrong with its Content-Type.
+  claim if fails problem { headers.read_boundary(content_type) fails problem }
+
   // It's ready to read any body that has the request's boundary.
   claim if succeeds {
     result.receipt == Receipt {}

@@ -3,6 +3,17 @@ test "the boundary is read from a Content-Type" {
   expect read_boundary(`Multipart/Form-Data ;charset=utf-8; BOUNDARY="a; B"`) == "a; B".bytes
 }
 
+test "a boundary of any length reads back the same, unless it has a CR or LF" (piece: List<u8>) {
+  boundary = concat([each("", " "), piece, each("", " ", "b".repeat(5000))])
+  escaped = boundary.replace(`\`, `\\`).replace(`"`, `\"`)
+  header = concat([`multipart/form-data; boundary="`, escaped, `"`])
+  if boundary.is_empty() or boundary.has('\r') or boundary.has('\n') {
+    expect read_boundary(header) fails :bad_content_type
+  } else {
+    expect read_boundary(header) == boundary
+  }
+}
+
 test "another media type is refused" {
   media_type = each("", "text/plain", "multipart/mixed", "multipart/form-data2")
   expect read_boundary("{media_type}; boundary=b") fails :not_form_data
@@ -64,6 +75,7 @@ test name_of_file {
   `filename="folder\"`                          => none
   `filename="..%2Fa%22.txt"`                    => "..%2Fa%22.txt"
   `filename=cafe; filename*=UTF-8''caf%C3%A9`   => "café"
+  `filename*=utf-8''c++%20a.txt`                => "c++ a.txt"
   `filename*=utf-8'en'..%2F..%5Ca%00.txt`       => "a_.txt"
   `filename*=iso-8859-1''caf%E9; filename=cafe` => "cafe"
   `filename*=utf-8''%zz`                        => none
