@@ -6,7 +6,16 @@
   body's boundary often begins with the outer one. A line that goes on with a blank or with `--`,
   and then with other text, is refused, since cutting the part there would lose the rest silently.
   After `--`, the part's end has already been reported when the refusal comes.
-  But a lone CR or LF after that `--` closes the form, so any text after it is ignored.
+  But a lone CR or LF after that `--` closes the form, as CR LF does, so the file ends there and the
+  rest is ignored, with no refusal. Refusing text after a lone one would catch only some such files.
+- **Should a damaged first boundary be refused?** After a byte order mark, or with a lone LF at its
+  end, it counts as text before the first boundary. So the first part is ignored, and the form is
+  accepted. Refusing that text if it has the boundary in it would also refuse some valid bodies.
+- **Is `\\` in a field's name one backslash or two?** Go means one, and a browser means two. Nothing
+  in the header tells them apart, and it's read as one.
+- **Should the small caller keep a form's files only once the whole form is accepted?** It writes
+  each under its final name, and keeps it at `part_end`. So a file is left short if the caller is
+  killed, or if a whole boundary in its content ended it, even when the form is then refused.
 - **Who keeps the rest of a chunk during a pause?** The server does, and pushes it again to resume.
   Otherwise the library would hold more than a possible boundary.
 

@@ -74,17 +74,22 @@ These hold whatever the server pushes:
   that succeeds without a pause reports that it used the whole chunk.
 - After a refusal nothing is delivered, and every later `push` and `finish` fails in the same way.
 - No body makes the library panic. A push takes at most two steps of reading for each byte, and
-  each step ends. That's no limit on its time, or on the callback's.
+  each step ends.
+- A step that looks for a boundary does work in proportion to the bytes that it deals with, and
+  looks no more than one boundary ahead. Bytes that stay held back add nothing to that. The time for
+  a whole body, and for its headers, is only tested.
 - The library holds back less than one boundary, and never gathers more than `max_header_bytes` of
   a part's headers. No call changes that limit.
 
 Where the proofs stop:
 - They take `read_boundary` and `read_part` as the meaning of headers, so a mistake in reading a
   header would pass them. They find where a part's headers are, but not whether they're good.
-- They note each event in `deliver`. That it passes the event to the callback once, and that nothing
-  else calls the callback, is only tested.
+  `new` is proved to refuse only what `read_boundary` does.
+- They note each event and reply in `deliver`. That it passes the event to the callback once and
+  returns its reply unchanged, and that nothing else calls the callback, is only tested. So what's
+  proved of pauses and skips depends on that too.
 - They're about the Stet source, and assume that memory doesn't run out and that the server does
-  its part, as listed above.
+  its part, as listed above. Work is counted by Stet's model of it.
 
 `stet prove --list-claims` lists the claims. So does a release's upload.h, for the exports. A plain
 `stet build` proves nothing, so its header calls them all "not proved".
@@ -103,4 +108,5 @@ and the problem that's given to `describe`. A bad one aborts the process, outsid
   sanitizers, and python3.
 - Speed and memory. A 5 GiB file and a set of hostile bodies add less than 4 MiB to the process. On
   one core, with its input in cache, it read about 30 GB/s of a file in 64 KiB chunks, 1.5 million
-  small fields a second, and 450 MB/s of content that's all near-boundaries.
+  small fields a second, and 450 MB/s of content that's all near-boundaries. In 1-byte chunks, a
+  64 KB boundary is about as fast as a usual one.

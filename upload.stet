@@ -186,7 +186,7 @@ export fn Splitter.push(edit self, chunk: [u8], on_event: fn(Event) -> Reply) ->
 }
 
 // Every event goes through here, so that claims can speak of them. The proofs take it on trust that
-// this calls `on_event` once with the event, and that nothing else calls it.
+// this calls `on_event` once with the event and returns its reply, and that nothing else calls it.
 fn deliver(edit receipt: ProofOnly<Receipt>, event: Event, on_event: fn(Event) -> Reply) -> Reply {
   reply = on_event(event)
   receipt = proof_only(receipt.after_event(event))

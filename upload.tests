@@ -59,6 +59,11 @@ test "text before the first boundary and after the last is ignored, and so is pa
   expect split(body) == "<a>one</><b>two</>"
 }
 
+test "a first boundary that's damaged is ignored, along with its part" {
+  first = each("\u{feff}--xyz~", "--xyz\n")
+  expect split("{first}{head("a")}one~--xyz~{head("b")}two~--xyz--") == "<b>two</>"
+}
+
 test "the closing boundary's line may end in a lone LF or CR" {
   line_end = each("\n", " \t\n", "\r", "\nbye", "\rbye")
   expect split("--xyz~{head("a")}one~--xyz--{line_end}") == "<a>one</>"
