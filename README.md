@@ -74,10 +74,7 @@ These hold whatever the server pushes:
   that succeeds without a pause reports that it used the whole chunk.
 - After a refusal nothing is delivered, and every later `push` and `finish` fails in the same way.
 - No body makes the library panic. A push takes at most two steps of reading for each byte, and
-  each step ends.
-- A step that looks for a boundary does work in proportion to the bytes that it deals with, and
-  looks no more than one boundary ahead. Bytes that stay held back add nothing to that. The time for
-  a whole body, and for its headers, is only tested.
+  each step ends. That's no limit on its time, or on the callback's.
 - The library holds back less than one boundary, and never gathers more than `max_header_bytes` of
   a part's headers. No call changes that limit.
 
@@ -89,7 +86,7 @@ Where the proofs stop:
   returns its reply unchanged, and that nothing else calls the callback, is only tested. So what's
   proved of pauses and skips depends on that too.
 - They're about the Stet source, and assume that memory doesn't run out and that the server does
-  its part, as listed above. Work is counted by Stet's model of it.
+  its part, as listed above.
 
 `stet prove --list-claims` lists the claims. So does a release's upload.h, for the exports. A plain
 `stet build` proves nothing, so its header calls them all "not proved".

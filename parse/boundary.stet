@@ -5,8 +5,6 @@
 
 must not panic
 
-import cost
-
 // What follows a delimiter. `dashes` closes the body, and blanks are padding before a line break.
 pub table Ending | text: Str {
   line_break     | "\r\n"
@@ -100,16 +98,6 @@ pub fn Scanner.scan(edit self, input: [u8]) -> Found {
   claim if result is :held { @held == old @held + input and @implied == old @implied }
   claim result is :held or (@held.is_empty() and @implied == 0)
 
-  // The work is in proportion to the bytes that are dealt with, and a look ahead into the input of
-  // one delimiter at most. So it doesn't grow with bytes that stay held, or that are far ahead.
-  claim cost.steps()
-    <= 200 * match result {
-      :content(size) => min(size + @delimiter.size, input.size)
-      :released(_) => (old @held).size + min(@delimiter.size, input.size)
-      :held => input.size
-      :boundary(_, size) => size
-    }
-
   if @held.is_empty() {
     size = content_size(@delimiter, input)
     if size > 0 { return :content(size) }
@@ -163,12 +151,10 @@ fn content_size(delimiter: [u8], input: [u8]) -> Size {
   proved require is_delimiter(delimiter)
   claim result <= input.size and may_be_boundary(delimiter, input[result..])
   claim every at in 0..result { not may_be_boundary(delimiter, input[at..]) }
-  claim cost.steps() <= 100 * min(result + delimiter.size, input.size) + 20
 
   var searched = 0
   while input[searched..].find_bytes(delimiter) is some(offset) {
     invariant every before in 0..searched { not may_be_boundary(delimiter, input[before..]) }
-    invariant cost.steps() <= 100 * searched
 
     at = searched + offset
     prove every before in searched..at { not may_be_boundary(delimiter, input[before..]) } by {

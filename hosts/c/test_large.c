@@ -71,13 +71,32 @@ static double run_content(const char *title, const char *boundary, upload_Bytes 
   return run(title, boundary, pattern, (Totals){0, pattern.size}, megabytes, chunk_size);
 }
 
-// Sends content that's all near-boundaries, a byte at a time, and returns the speed.
-static double run_trickle(const char *title, size_t boundary_size) {
-  static char boundary[max_chunk_size], nearly[max_chunk_size + 8];
+// Sends one delimiter after another, each with `after` behind it, and returns the speed.
+static double run_delimiters(const char *after, size_t boundary_size, size_t chunk_size) {
+  static char boundary[max_chunk_size], pattern[max_chunk_size + 100], title[100];
   memset(boundary, 'b', boundary_size);
   boundary[boundary_size] = 0;
-  sprintf(nearly, "\r\n--%s!", boundary);
-  return run_content(title, boundary, TEXT(nearly), 4, 1);
+  sprintf(pattern, "\r\n--%s%s", boundary, after);
+  bool is_part = strstr(after, HEAD);
+  sprintf(title, "%s of %zu, in chunks of %zu", is_part ? "whole" : "nearly", boundary_size,
+          chunk_size);
+  Totals each = is_part ? (Totals){1, 1} : (Totals){0, strlen(pattern)};
+  return run(title, boundary, TEXT(pattern), each, 4, chunk_size);
+}
+
+// The client chooses the boundary and the chunks. No choice may make a byte cost much more than it
+// does with a usual boundary and the smallest chunks.
+static void test_no_boundary_makes_a_body_slow(void) {
+  const char *afters[] = {"!", "-!", "\r\n" HEAD "\r\n\r\nv", " \t\r\n" HEAD "\r\n\r\nv"};
+  size_t boundary_sizes[] = {2000, 64000}, chunk_sizes[] = {1, 3, max_chunk_size};
+  for (int i = 0; i < 4; i++) {
+    double usual_speed = run_delimiters(afters[i], 70, 1);
+    for (int j = 0; j < 2; j++) {
+      for (int k = 0; k < 3; k++) {
+        assert(run_delimiters(afters[i], boundary_sizes[j], chunk_sizes[k]) > usual_speed / 5);
+      }
+    }
+  }
 }
 
 static long peak_kilobytes(void) {
@@ -105,9 +124,7 @@ int main(void) {
   run_content("the same in 1-byte chunks", long_boundary, TEXT(nearly), 1, 1);
   run_content("a long boundary, and only returns", long_boundary, TEXT("\r"), 64, max_chunk_size);
 
-  // The client chooses the boundary, so a long one mustn't make each byte cost more.
-  double usual_speed = run_trickle("1-byte chunks, a 70-byte boundary", 70);
-  assert(run_trickle("1-byte chunks, a 64 KB boundary", 64000) > usual_speed / 5);
+  test_no_boundary_makes_a_body_slow();
 
   upload_Bytes field = TEXT("\r\n--" BOUNDARY "\r\n" HEAD "\r\n\r\nvalue");
   run("a million small fields", BOUNDARY, field, (Totals){1, 5}, 96, max_chunk_size);
