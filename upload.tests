@@ -59,9 +59,40 @@ test "text before the first boundary and after the last is ignored, and so is pa
   expect split(body) == "<a>one</><b>two</>"
 }
 
-test "a first boundary that's damaged is ignored, along with its part" {
-  first = each("\u{feff}--xyz~", "--xyz\n")
-  expect split("{first}{head("a")}one~--xyz~{head("b")}two~--xyz--") == "<b>two</>"
+const file_a = "Content-Disposition: form-data; name=\"a\"; filename=\"a.txt\"~~one~"
+const file_b = "Content-Disposition: form-data; name=\"b\"; filename=\"b.txt\"~~two~"
+
+test "a form whose first boundary is damaged is refused, with no events" {
+  first = each("\u{feff}--xyz~", "--xyz\n", "\n--xyz~", "---xyz~", "--xyzq~--xyz~")
+  expect split("{first}{file_a}--xyz~{file_b}--xyz--~") == " damaged_first_boundary"
+  expect split("{first}{file_a}--xyz--") == " damaged_first_boundary"
+}
+
+test "a damaged first boundary is refused by the push that makes it certain" {
+  text = each("\u{feff}--xyz", "hi --xyz", "\r--xyz", "--xyz\n", "--xyz-q", "hi~--xyz\r\r")
+  body = crlf(text)
+  var splitter = Splitter.new(content_type)
+  for chunk in body.bytes[..body.size - 1].chunks(each(1, 1000)) {
+    _ = splitter.push(chunk, _ => panic("an event came"))
+  }
+
+  _ = splitter.push(body.bytes.last_items(1), _ => panic("an event came")) catch problem {
+    expect problem.name == "damaged_first_boundary"
+    expect describe(problem).contains("the first boundary is damaged")
+    return
+  }
+
+  panic("the last byte was accepted")
+}
+
+test "a first boundary isn't damaged if it's cut off, or has text after a blank or its dashes" {
+  expect split(each("--xyz", "--xyz-", "hi~--xyz\r")) == " incomplete"
+  expect split(each("--xyz x~", "--xyz--x")) == " bad_boundary_line"
+}
+
+test "most of a boundary may come before the first one" {
+  expect split("See --xy or -xyz~--xyz~{file_a}--xyz--~bye --xyz~") == "<a a.txt>one</>"
+  expect split("--xy~z~--xyz~{file_a}--xyz--") == "<a a.txt>one</>"
 }
 
 test "the closing boundary's line may end in a lone LF or CR" {
