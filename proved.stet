@@ -25,6 +25,18 @@ pub proof fn file_is_whole(body: Body, start: Int, file: [u8], ending: Ending) {
   }
 }
 
+// If my form is accepted, nothing that was ignored before its first boundary had that boundary in
+// it, so no part of mine was taken for opening text.
+pub proof fn no_boundary_is_ignored(sent: [u8], boundary: [u8], max_header_bytes: Int) {
+  spec body = Body.of(sent, boundary, max_header_bytes)
+
+  require body.problem() is none
+
+  claim every at in first_start..body.boundary(first_start) + 2 {
+    not body.has("--".bytes + boundary, at)
+  }
+}
+
 // A body that has no closing boundary is never accepted.
 pub proof fn needs_closing_boundary(body: Body) {
   require body.problem() is none

@@ -47,14 +47,18 @@ fn plain_split(body: [u8], boundary: Str, limit: Size = default_max_header_bytes
     }
 
     kind = kind_of(line, has_line_break, boundary)
+    if parts.is_empty() and kind is :content and line.contains("--{boundary}") {
+      return Outcome { parts, ending: "damaged_first_boundary" }
+    }
+
     if edit parts.last() is some(part) {
-      if kind is :content { content.push(line) }
+      if kind is :content | :unsettled { content.push(line) }
       part.content = content.join("\r\n")
       part.has_ended = kind is :boundary | :closing | :bad_closing
     }
 
     match kind {
-      :content => {}
+      :content | :unsettled => {}
       :boundary => (head, content) = ([], [])
       :closing => return Outcome { parts, ending: "complete" }
       :bad_boundary | :bad_closing => return Outcome { parts, ending: "bad_boundary_line" }
@@ -64,7 +68,8 @@ fn plain_split(body: [u8], boundary: Str, limit: Size = default_max_header_bytes
   Outcome { parts, ending: "incomplete" }
 }
 
-type Line = content | boundary | closing | bad_boundary | bad_closing
+// A line is `unsettled` if the body ends while it could still be a good boundary.
+type Line = content | unsettled | boundary | closing | bad_boundary | bad_closing
 
 fn kind_of(line: [u8], has_line_break: Bool, boundary: Str) -> Line {
   rest = line.strip_prefix("--{boundary}") else return :content
@@ -73,10 +78,11 @@ fn kind_of(line: [u8], has_line_break: Bool, boundary: Str) -> Line {
     return if ends_there { :closing } else { :bad_closing }
   }
 
+  if rest is ['\r' | '-'] and not has_line_break { return :unsettled }
   if rest is not [] | [' ' | '\t', ..] { return :content }
   match rest.trim_start_chars(blank) {
     [] if has_line_break => :boundary
-    [] | ['\r'] if not has_line_break => :content  // The body ends before that's settled.
+    [] | ['\r'] if not has_line_break => :unsettled
     else => :bad_boundary
   }
 }
@@ -173,6 +179,11 @@ fn write_parts(parts: [Sent], boundary: Str) -> List<u8> {
   body
 }
 
+// No piece is a whole boundary, so one that has the boundary string is a damaged one.
+fn Form.has_damaged_start(self) -> Bool {
+  write_content(@preamble else [], @boundary.text).contains("--{@boundary.text}")
+}
+
 // Writes the body as far as the end of the closing boundary.
 fn Form.write_to_closing(self) -> List<u8> {
   boundary = @boundary.text
@@ -264,7 +275,12 @@ fn Server.split(
     }
   }
 
-  splitter.finish() catch problem { return Outcome { parts, ending: problem.name } }
+  splitter.finish() catch problem {
+    // Any other problem would have come from the push that made it certain.
+    expect problem == :incomplete
+    return Outcome { parts, ending: problem.name }
+  }
+
   Outcome { parts, ending: "complete" }
 }
 
@@ -276,7 +292,11 @@ test "every part arrives as it was sent, until it's skipped" (form: Form, server
   }
 
   outcome = server.split(form.write(), form.boundary.text)
-  expect_agrees(outcome, Outcome { parts, ending: "complete" })
+  if form.has_damaged_start() {
+    expect outcome == Outcome { parts: [], ending: "damaged_first_boundary" }
+  } else {
+    expect_agrees(outcome, Outcome { parts, ending: "complete" })
+  }
 }
 
 test "a body that's cut anywhere is read as the plain version reads it" (
@@ -288,7 +308,41 @@ test "a body that's cut anywhere is read as the plain version reads it" (
   body = whole[..whole.size - Int(cut) % (whole.size + 1)]
   outcome = server.split(body, form.boundary.text)
   expect_agrees(outcome, plain_split(body, form.boundary.text))
-  expect (outcome.ending == "complete") == (body.size >= form.write_to_closing().size)
+  expect (outcome.ending == "complete")
+    == (body.size >= form.write_to_closing().size and not form.has_damaged_start())
+}
+
+// Opening text is made of these. With so few letters, a boundary often overlaps itself.
+type Scrap = text(Symbol) | start_of_boundary(u8) | lone_return | lone_feed | line_break
+type Symbols = List<Symbol> where 1 <= it.size <= 12
+type Scraps = List<Scrap> where it.size <= 12
+
+table Symbol | text: Str {
+  dash       | "-"
+  letter     | "a"
+}
+
+fn Scrap.write(self, boundary: Str) -> Text {
+  match self {
+    :text(symbol) => symbol.text
+    :start_of_boundary(n) => "--{boundary}"[..Int(n) % (boundary.size + 3)]
+    :lone_return => "\r"
+    :lone_feed => "\n"
+    :line_break => "\r\n"
+  }
+}
+
+test "any opening text is ignored or refused as the plain version does it, and as soon" (
+  symbols: Symbols,
+  scraps: Scraps,
+  server: Server,
+) {
+  boundary = symbols.map(symbol => symbol.text).join("")
+  opening = scraps.map(scrap => scrap.write(boundary)).join("")
+  whole = "{opening}\r\n--{boundary}\r\n{Head.field.write(0)}one\r\n--{boundary}--"
+  for size in 0..=whole.size {
+    expect_agrees(server.split(whole[..size], boundary), plain_split(whole[..size], boundary))
+  }
 }
 
 // A change to a body. It's made at or near a line break, since that's where the rules are.
@@ -348,8 +402,15 @@ test "every small change to a form is read or refused as the plain version does 
     }
   }
 
-  expect endings.keys().sorted().join(" ")
-    == "bad_boundary_line bad_disposition bad_header complete headers_too_large incomplete"
+  expect endings.keys().sorted() == [
+    "bad_boundary_line",
+    "bad_disposition",
+    "bad_header",
+    "complete",
+    "damaged_first_boundary",
+    "headers_too_large",
+    "incomplete",
+  ]
 }
 
 test "all content has been delivered by the end of a push, unless it might be a boundary" (
