@@ -8,9 +8,6 @@
   After `--`, the part's end has already been reported when the refusal comes.
   But a lone CR or LF after that `--` closes the form, as CR LF does, so the file ends there and the
   rest is ignored, with no refusal. Refusing text after a lone one would catch only some such files.
-- **Should a damaged first boundary be refused?** After a byte order mark, or with a lone LF at its
-  end, it counts as text before the first boundary. So the first part is ignored, and the form is
-  accepted. Refusing that text if it has the boundary in it would also refuse some valid bodies.
 - **Is `\\` in a field's name one backslash or two?** Go means one, and a browser means two. Nothing
   in the header tells them apart, and it's read as one.
 - **Should the small caller keep a form's files only once the whole form is accepted?** It writes
@@ -29,14 +26,21 @@
 5. Nothing is delivered during a pause, and nothing is lost or repeated after it.
 6. Nothing more of a skipped part is delivered, and the other parts arrive as they would have.
 7. No upload can crash the server, hang it or fill its memory.
+8. If my form is accepted, nothing that was ignored before its first boundary had that boundary in
+   it, however the body was cut into chunks.
 
 ## Other rules
 **Boundaries**
-- Lines end in CR LF. A boundary after a lone LF is content, so a body that has only those is
-  incomplete.
+- Lines end in CR LF. Inside a part, a boundary after a lone LF is content.
+- The first place where the body has `--` and the boundary string must be its first boundary. If
+  that's in the middle of a line, or the bytes after it would make it content inside a part, the
+  form is refused with `damaged_first_boundary` and no events, by the push that makes it certain.
+  That includes a body whose lines all end in a lone LF. A body that ends while that place could
+  still be a good boundary is incomplete.
 - A boundary may have spaces or tabs after it, and may come straight after a part's blank line.
-- Text before the first boundary, and after the closing one's line, is ignored. That line needs no
-  line break, and a lone LF or CR ends it too.
+- Other text before the first boundary is ignored, however long, at a cost in proportion to its
+  size. So is text after the closing boundary's line. That line needs no line break, and a lone LF
+  or CR ends it too.
 - A boundary string may be of any length, but can't be empty or have a CR or LF.
 - Bytes that were being held back when a body ends early are never delivered.
 
@@ -50,6 +54,7 @@
 - In quotes, `\"` and `\\` are escapes, unless the header only makes sense without them. Any other
   backslash is kept, and so is the `%22` that a browser writes for a quote.
 - After a refusal nothing more is delivered, but the parts before it already have been.
+- A problem keeps its number in C.
 
 **File names**
 - A part is a file if it has a `filename` of any kind. A `filename*` in UTF-8 wins over a plain one,

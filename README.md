@@ -49,6 +49,12 @@ What the server has to do:
 Running out of memory aborts the process, unless the call is inside `upload_TRY` (out/upload_rt.h).
 [NOTES.md](NOTES.md) says which bodies are refused, and how names are cleaned.
 
+## Limits
+- The first place where a body has `--` and its boundary string must be its first boundary, or the
+  form is refused with `upload_Problem_damaged_first_boundary`. That keeps a byte order mark or a
+  lone LF from losing the first part. It also refuses a valid body whose opening text quotes its own
+  boundary.
+
 ## What's proved
 [parse/body.stet](parse/body.stet) says what a whole body means, and [receipt.stet](receipt.stet)
 says which event is due next. These hold for every body, with any chunks, pauses and skips, so long
@@ -66,6 +72,9 @@ as the server pushes the body in order and resumes with the bytes that weren't `
 - Once the whole body has been used, `finish` succeeds if it has no problem, and only then. A
   refusal names the body's first problem. A body with no closing boundary is never accepted, and a
   good form that's cut off before that is reported as incomplete.
+- If a form is accepted, the text that was ignored before its first boundary didn't have `--` and
+  the boundary string in it. A form whose first boundary is damaged gives no events, and is refused
+  by the push that makes that certain. No other opening text counts as damage.
 
 These hold whatever the server pushes:
 - A file name that the server is given is never empty, `.` or `..`, and has no slash, backslash,

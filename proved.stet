@@ -35,6 +35,32 @@ pub proof fn no_boundary_is_ignored(sent: [u8], boundary: [u8], max_header_bytes
   claim every at in first_start..body.boundary(first_start) + 2 {
     not body.has("--".bytes + boundary, at)
   }
+
+  prove body.marker() == "--".bytes + boundary
+  first = body.boundary(first_start)
+  prove first < body.bytes.size and not body.has_damaged_start()
+  prove body.has(body.delimiter, first)
+  prove body.has(body.marker(), first + 2)
+  marker = body.find_marker(first_start)
+  prove marker <= first + 2 and body.may_have_boundary(marker - 2)
+  prove if marker < first + 2 { body.has_boundary(marker - 2) }
+}
+
+// I'm never told that my first boundary is damaged if the text before it doesn't have it.
+pub proof fn other_opening_text_is_allowed(sent: [u8], boundary: [u8], max_header_bytes: Int) {
+  spec body = Body.of(sent, boundary, max_header_bytes)
+  spec first = body.boundary(first_start)
+
+  require every at in first_start..first + 2 { not body.has("--".bytes + boundary, at) }
+
+  claim not body.has_damaged_start()
+
+  prove body.marker() == "--".bytes + boundary
+  if first == body.bytes.size { return }
+  prove body.has(body.delimiter, first)
+  prove body.has(body.marker(), first + 2)
+  prove body.find_marker(first_start) == first + 2
+  prove body.may_have_boundary(first)
 }
 
 // A body that has no closing boundary is never accepted.
@@ -61,7 +87,24 @@ pub proof fn cut_form_is_incomplete(body: Body, size: Int) {
 
   claim cut.problem() is none | some(:incomplete)
 
+  cut_start_is_good(body, cut)
   is_incomplete_from(body, cut, first_start)
+}
+
+proof fn cut_start_is_good(body: Body, cut: Body) {
+  require cut.bytes.is_prefix_of(body.bytes), cut.delimiter == body.delimiter
+  require not body.has_damaged_start()
+  claim not cut.has_damaged_start()
+
+  at = cut.find_marker(first_start)
+  if at == cut.bytes.size { return }
+
+  prove body.has(body.marker(), at)
+  first = body.find_marker(first_start)
+  prove cut.has(cut.marker(), first)
+  prove first == at
+  prove body.may_have_boundary(at - 2)
+  prove cut.may_have_boundary(at - 2)
 }
 
 proof fn is_incomplete_from(body: Body, cut: Body, start: Int) {

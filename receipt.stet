@@ -29,6 +29,8 @@ spec fn Receipt.after_skip(self) -> Receipt { Receipt { ..self, is_open: false }
 
 // Whether this is the right event to give the server now.
 spec fn Receipt.is_due(self, body: Body, event: Event) -> Bool {
+  if body.has_damaged_start() { return false }
+
   match event {
     // No part is left out or left open, and each is described by its own headers.
     :part_begin(part) => not @is_open

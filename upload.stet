@@ -4,14 +4,15 @@
 
 must not panic
 
-part receipt, proofs/reading
+part receipt, proofs/opening, proofs/reading
 
 import ./parse/body { Body, first_start }
-import ./parse/boundary { Found, Scanner, may_be_boundary }
+import ./parse/boundary { Found, Scanner, is_delimiter, may_be_boundary }
 import ./parse/file_name
 import ./parse/headers { Part }
 import ./parse/parameters { blank }
 import ./parse/problem { Problem }
+import ./parse/search { Search, occurs }
 
 // Far more than a browser sends for one part.
 export const default_max_header_bytes = 16_384
@@ -54,6 +55,8 @@ type State =
 // Splits one request's body.
 pub type Splitter {
   scanner: Scanner,
+  // Looks for the boundary in the text that's ignored. It's none once the first boundary is found.
+  opening: Search?,
   max_header_bytes: Size,
   state: State = :content,
   header_bytes: List<u8> = [],
@@ -97,7 +100,8 @@ export fn Splitter.new(
 
   var scanner = Scanner.new(headers.read_boundary(content_type))
   scanner.start_line()
-  Splitter { scanner, max_header_bytes }
+  opening = Search.new(copy scanner.delimiter[2..])
+  Splitter { scanner, opening, max_header_bytes }
 }
 
 // Reads the next chunk of the body, and calls `on_event` with what it finds. Once this has failed,
@@ -129,6 +133,15 @@ export fn Splitter.push(edit self, chunk: [u8], on_event: fn(Event) -> Reply) ->
   }
 
   claim if succeeds { @receipt.position == old @receipt.position + result.used }
+
+  // A damaged first boundary is refused as soon as the bytes so far show it.
+  claim every body: Body {
+    if (old self).expects(body, chunk) and succeeds and @receipt.position == body.bytes.size {
+      not body.has_damaged_start()
+    }
+  } by {
+    ends_undamaged(self)
+  }
 
   // Only the server decides to skip a part.
   claim before Splitter.skip_part(_) { last deliver returned :skip }
@@ -234,6 +247,7 @@ export fn Splitter.finish(self) fails Problem {
     if @is_reading(body) and succeeds { body.is_last(@receipt.start) and not @receipt.is_open }
   }
 
+  proof ends_undamaged(self)
   match @state {
     :closing_line | :epilogue => {}
     :content | :padding | :line_feed | :headers => fail Problem.incomplete
@@ -324,20 +338,30 @@ fn Splitter.read_content(edit self, input: [u8]) -> Step {
   proved require @state is :content
   claim identical(@receipt, old @receipt)
   claim every body: Body {
-    if (old self).expects(body, input) { @fits_after(body, result) }
+    if (old self).expects(body, input) {
+      (succeeds and @fits_after(body, result)) or (fails problem and @fits_refusal(body, problem))
+    }
   }
 
   spec before = self
   found = @scanner.scan(input)
   proof is_found_in_body(before, input, found)
+  proof is_found_in_opening(before, input, found)
 
+  if found is :boundary(_, _) { @opening = none }
   match take found {
     :content(used) if @is_delivering => Step { used, output: :event(:content(input[..used])) }
-    :content(used) => Step { used }
+    :content(used) => {
+      @ignore(input[..used])
+      Step { used }
+    }
     :released(bytes) if @is_delivering and not bytes.is_empty() => {
       Step { used: 0, output: :released(bytes) }
     }
-    :released(_) => Step { used: 0 }
+    :released(bytes) => {
+      @ignore(bytes)
+      Step { used: 0 }
+    }
     :held => Step { used: input.size }
     :boundary(:line_break, used) => Step { used, output: @end_part(:headers) }
     :boundary(:dashes, used) => Step { used, output: @end_part(:closing_line) }
@@ -346,6 +370,12 @@ fn Splitter.read_content(edit self, input: [u8]) -> Step {
       Step { used }
     }
   }
+}
+
+// Drops bytes that nobody is waiting for. Before the first boundary, they mustn't have the boundary
+// in them, since the part after a damaged one would be dropped too.
+fn Splitter.ignore(edit self, bytes: [u8]) {
+  if edit @opening is some(search) and search.finds(bytes) { fail Problem.damaged_first_boundary }
 }
 
 fn Splitter.end_part(edit self, next: State) -> Output {

@@ -55,7 +55,7 @@ test "a form or a part may be empty" {
 }
 
 test "text before the first boundary and after the last is ignored, and so is padding" {
-  body = "hello --xyz~--xyz \t~{head("a")}one~--xyz\t~{head("b")}two~--xyz-- ~--xyz~{head("c")}"
+  body = "hello --xy~--xyz \t~{head("a")}one~--xyz\t~{head("b")}two~--xyz-- ~--xyz~{head("c")}"
   expect split(body) == "<a>one</><b>two</>"
 }
 
@@ -76,14 +76,11 @@ test "a damaged first boundary is refused by the push that makes it certain" {
     _ = splitter.push(chunk, _ => panic("an event came"))
   }
 
-  _ = splitter.push(body.bytes.last_items(1), _ => panic("an event came")) catch problem {
-    expect problem.name == "damaged_first_boundary"
-    expect describe(problem).contains("the first boundary is damaged")
-    return
-  }
-
-  panic("the last byte was accepted")
+  last = body.bytes.last_items(1)
+  expect splitter.push(last, _ => panic("an event came")) fails :damaged_first_boundary
 }
+
+expect describe(:damaged_first_boundary).starts_with("the first boundary is damaged")
 
 test "a first boundary isn't damaged if it's cut off, or has text after a blank or its dashes" {
   expect split(each("--xyz", "--xyz-", "hi~--xyz\r")) == " incomplete"
@@ -101,7 +98,7 @@ test "the closing boundary's line may end in a lone LF or CR" {
 }
 
 test "any other boundary's line has to end in CR LF" {
-  expect split("--xyz\n{head("a")}one\n--xyz--\n") == " incomplete"
+  expect split("--xyz\n{head("a")}one\n--xyz--\n") == " damaged_first_boundary"
   expect split("--xyz~{head("a")}one~--xyz \n{head("b")}~--xyz--") == "<a>one bad_boundary_line"
 }
 

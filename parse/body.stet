@@ -4,7 +4,7 @@
 // part's headers. The first section's content is the text before the first boundary, and the last
 // section has the closing boundary. A section is named by `start`, the position of its first byte.
 
-import ./boundary { Ending }
+import ./boundary { Ending, may_be_boundary }
 import ./headers
 import ./problem { Problem }
 
@@ -23,7 +23,14 @@ pub spec fn Body.has_boundary(self, at: Int) -> Bool {
   any ending: Ending { @has(@delimiter + ending.text.bytes, at) }
 }
 
-// Each of these three returns the first such position at or after `from`, or else the body's size.
+pub spec fn Body.may_have_boundary(self, at: Int) -> Bool {
+  may_be_boundary(@delimiter, @between(at, @bytes.size))
+}
+
+// The two dashes and the boundary string.
+pub spec fn Body.marker(self) -> [u8] { @delimiter[min(2, @delimiter.size)..] }
+
+// Each of these four returns the first such position at or after `from`, or else the body's size.
 pub spec fn Body.find_boundary(self, from: Int) -> Int {
   decreases @bytes.size - from
   claim min(from, @bytes.size) <= result <= @bytes.size
@@ -32,6 +39,16 @@ pub spec fn Body.find_boundary(self, from: Int) -> Int {
 
   if from >= @bytes.size { return @bytes.size }
   if @has_boundary(from) { from } else { @find_boundary(from + 1) }
+}
+
+pub spec fn Body.find_marker(self, from: Int) -> Int {
+  decreases @bytes.size - from
+  claim min(from, @bytes.size) <= result <= @bytes.size
+  claim result == @bytes.size or @has(@marker(), result)
+  claim every at in from..result { not @has(@marker(), at) }
+
+  if from >= @bytes.size { return @bytes.size }
+  if @has(@marker(), from) { from } else { @find_marker(from + 1) }
 }
 
 pub spec fn Body.find_non_blank(self, from: Int) -> Int {
@@ -121,5 +138,16 @@ pub spec fn Body.problem_from(self, start: Int) -> Problem? {
   if @is_last(start) { none } else { @problem_from(@next_start(start)) }
 }
 
+// The first place that has the marker has to be a boundary, or the body has to end while it could
+// be.
+pub spec fn Body.has_damaged_start(self) -> Bool {
+  opaque
+
+  at = @find_marker(first_start)
+  at < @bytes.size and not @may_have_boundary(at - 2)
+}
+
 // Why the body should be refused. It's none for a whole form that's well formed.
-pub spec fn Body.problem(self) -> Problem? { @problem_from(first_start) }
+pub spec fn Body.problem(self) -> Problem? {
+  if @has_damaged_start() { :damaged_first_boundary } else { @problem_from(first_start) }
+}

@@ -1,10 +1,11 @@
-// Why an upload was refused.
-pub table Problem   | message: Str {
-  not_form_data     | "the request's Content-Type isn't multipart/form-data"
-  bad_content_type  | "the request's Content-Type is malformed, or has no usable boundary"
-  bad_header        | "a part has a malformed or repeated header"
-  bad_disposition   | "a part needs a well-formed Content-Disposition of form-data, with a name"
-  headers_too_large | "a part's headers are larger than max_header_bytes"
-  bad_boundary_line | "a boundary has other text after it on its line"
-  incomplete        | "the body ended before its closing boundary"
+// Why an upload was refused. C knows a problem by its position, so add new ones at the end.
+pub table Problem        | message: Str {
+  not_form_data          | "the request's Content-Type isn't multipart/form-data"
+  bad_content_type       | "the request's Content-Type is malformed, or has no usable boundary"
+  bad_header             | "a part has a malformed or repeated header"
+  bad_disposition        | "a part needs a well-formed Content-Disposition of form-data, with a name"
+  headers_too_large      | "a part's headers are larger than max_header_bytes"
+  bad_boundary_line      | "a boundary has other text after it on its line"
+  incomplete             | "the body ended before its closing boundary"
+  damaged_first_boundary | "the first boundary is damaged, or is quoted in the text before it"
 }

@@ -13,9 +13,18 @@ spec fn Splitter.fits(self, body: Body, receipt: Receipt) -> Bool {
     and body.max_header_bytes == @max_header_bytes
     and first_start <= start <= at <= body.bytes.size
     and body.has("\r\n", start - 2)
-    and body.problem_from(start) == body.problem()
+    and body.problem_from(start) == body.problem_from(first_start)
     and @is_delivering == receipt.is_open
     and (@state is :headers | :failed(_) or @header_bytes.is_empty())
+    and (if @opening is some(search) {
+      @state is :failed(_)
+        or (@state is :content
+          and start == first_start
+          and not receipt.is_open
+          and fits_opening(search, body, at - @scanner.held.size))
+    } else {
+      not body.has_damaged_start()
+    })
     and match @state {
       :content => fits_content(@scanner, body, receipt)
       :padding => not body.is_last(start)
@@ -33,7 +42,7 @@ spec fn Splitter.fits(self, body: Body, receipt: Receipt) -> Bool {
         and body.delimiter_end(start) + 2 <= at <= body.line_end(start)
         and not receipt.is_open
       :epilogue => body.is_last(start) and body.problem_in(start) is none and not receipt.is_open
-      :failed(problem) => body.problem_in(start) == problem and receipt.is_up_to_date(body)
+      :failed(problem) => body.problem() == problem and receipt.is_up_to_date(body)
     }
 }
 

@@ -16,6 +16,13 @@ static const char body[] =
 static const char expected[] = "<a>one\r\n--xy</><skipped><c e.txt text/plain>three</>";
 enum { body_size = sizeof body - 1 };
 
+// A server may have stored or logged these numbers.
+static_assert(upload_Problem_not_form_data == 0 && upload_Problem_bad_content_type == 1 &&
+                upload_Problem_bad_header == 2 && upload_Problem_bad_disposition == 3 &&
+                upload_Problem_headers_too_large == 4 && upload_Problem_bad_boundary_line == 5 &&
+                upload_Problem_incomplete == 6 && upload_Problem_damaged_first_boundary == 7,
+              "a problem's number has changed");
+
 static upload_Bytes bytes_of(const char *text) {
   return (upload_Bytes){(const uint8_t *)text, strlen(text)};
 }

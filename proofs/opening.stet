@@ -1,0 +1,118 @@
+// Why searching the text that's ignored finds a damaged first boundary, and nothing else.
+
+part of upload
+
+// Whether the search has seen the opening text as far as `end`, and no boundary can begin in that.
+spec fn fits_opening(search: Search, body: Body, end: Int) -> Bool {
+  search.pattern == body.marker()
+    and body.marker().get(0) == '-'
+    and search.seen == body.between(first_start, end)
+    and every at in 0..end { not body.may_have_boundary(at) }
+}
+
+// What the scanner finds in the opening text either settles whether the first boundary is damaged,
+// or leaves that to the search.
+proof fn is_found_in_opening(before: Splitter, input: [u8], found: Found) {
+  require before.scanner.may_find(input, found), before.state is :content
+
+  spec (at, held) = (before.receipt.position, before.scanner.held)
+  claim every body: Body {
+    if before.expects(body, input) and before.opening is some(search) {
+      match found {
+        :content(size) => is_opening_text(body, search.seen + input[..size], at + size)
+        :released(bytes) => is_opening_text(body, search.seen + bytes, at)
+        :held => true
+        :boundary(_, _) => not body.has_damaged_start()
+      }
+    }
+  } by {
+    seen = body.between(first_start, at - held.size)
+    match found {
+      :content(size) => {
+        rules_out_unfinished(body, input, at, size)
+        marker_is_damage(body, at + size)
+        prove seen + input[..size] == body.between(first_start, at + size)
+      }
+      :released(bytes) => {
+        rules_out_unfinished(body, held + input, at - held.size, held.size)
+        marker_is_damage(body, at)
+        prove seen + bytes == body.between(first_start, at)
+      }
+      :held => {}
+      :boundary(ending, _) => {
+        prove body.has(body.delimiter + ending.text.bytes, at - held.size)
+        prove body.has_boundary(at - held.size)
+        is_seen_as_boundary(body, at - held.size, body.bytes.size)
+        start_is_good(body, at - held.size)
+      }
+    }
+  }
+}
+
+spec fn is_opening_text(body: Body, text: [u8], end: Int) -> Bool {
+  text == body.between(first_start, end)
+    and every at in 0..end { not body.may_have_boundary(at) }
+    and (body.has_damaged_start() or not occurs(body.marker(), text))
+}
+
+proof fn rules_out_unfinished(body: Body, seen: [u8], at: Int, size: Int) {
+  require body.has(seen, at), 0 <= size <= seen.size
+  require every offset in 0..size { not may_be_boundary(body.delimiter, seen[offset..]) }
+  claim every place in at..at + size { not body.may_have_boundary(place) } by {
+    cannot_be_boundary(body, seen[place - at..], place)
+  }
+}
+
+proof fn cannot_be_boundary(body: Body, seen: [u8], at: Int) {
+  require body.has(seen, at), not may_be_boundary(body.delimiter, seen)
+  claim not body.may_have_boundary(at)
+}
+
+proof fn marker_is_damage(body: Body, end: Int) {
+  require first_start <= end <= body.bytes.size
+  require every at in 0..end { not body.may_have_boundary(at) }
+  claim body.has_damaged_start() or not occurs(body.marker(), body.between(first_start, end))
+
+  if body.find_marker(first_start) >= end {
+    prove every at in 0..end - first_start {
+      not appears_at(body.between(first_start, end), body.marker(), at)
+    } by {
+      prove not body.has(body.marker(), at + first_start)
+    }
+  }
+}
+
+proof fn start_is_good(body: Body, end: Int) {
+  require is_delimiter(body.delimiter), body.marker().get(0) == '-', 0 <= end <= body.bytes.size
+  require not occurs(body.marker(), body.between(first_start, end)), body.may_have_boundary(end)
+  claim not body.has_damaged_start()
+
+  at = body.find_marker(first_start)
+  if at == body.bytes.size { return }
+
+  // The marker has no carriage return, so it can't run on into the delimiter.
+  prove not appears_at(body.between(first_start, end), body.marker(), at - first_start)
+  prove at + body.marker().size > end
+  prove body.bytes[end] == '\r'
+  if at <= end { prove body.bytes[end] == body.marker()[end - at] }
+  prove at > end
+  prove body.bytes[end + 1] == '\n'
+  prove at >= end + 2
+  prove body.has(body.delimiter, end)
+  prove body.has(body.marker(), end + 2)
+}
+
+// Any damage in the bytes that have been read has been refused.
+proof fn ends_undamaged(splitter: Splitter) {
+  spec (at, held) = (splitter.receipt.position, splitter.scanner.held)
+  claim every body: Body {
+    if splitter.is_reading(body) and at == body.bytes.size and splitter.state is not :failed(_) {
+      not body.has_damaged_start()
+    }
+  } by {
+    if splitter.opening is not none {
+      prove body.between(at - held.size, at) == held
+      start_is_good(body, at - held.size)
+    }
+  }
+}
