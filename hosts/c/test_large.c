@@ -28,6 +28,21 @@ static void push(upload_Splitter *splitter, upload_Bytes chunk, Totals *totals) 
   assert(pushed.kind == upload_ProgressOrProblem_ok && (size_t)pushed.ok.used == chunk.size);
 }
 
+static void push_block(upload_Splitter *splitter, const void *block, size_t block_size,
+                       size_t chunk_size, Totals *totals) {
+  for (size_t at = 0; at < block_size; at += chunk_size) {
+    size_t size = block_size - at < chunk_size ? block_size - at : chunk_size;
+    push(splitter, (upload_Bytes){(const uint8_t *)block + at, size}, totals);
+  }
+}
+
+static double print_speed(const char *title, uint64_t bytes, clock_t start) {
+  double seconds = (double)(clock() - start) / CLOCKS_PER_SEC;
+  double speed = bytes / seconds / 1e6;
+  printf("%-36s %8.0f MB/s\n", title, speed);
+  return speed;
+}
+
 // Sends a part that has `megabytes` of `pattern` repeated after its first byte. One copy of the
 // pattern should add `each` to the totals. Returns the speed, in MB for each second of CPU time.
 static double run(const char *title, const char *boundary, upload_Bytes pattern, Totals each,
@@ -46,12 +61,7 @@ static double run(const char *title, const char *boundary, upload_Bytes pattern,
   sprintf(text, "--%s\r\n" HEAD "\r\n\r\n!", boundary);
   push(&made.ok, TEXT(text), &totals);
   uint64_t blocks = (megabytes << 20) / block_size;
-  for (uint64_t i = 0; i < blocks; i++) {
-    for (size_t at = 0; at < block_size; at += chunk_size) {
-      size_t size = block_size - at < chunk_size ? block_size - at : chunk_size;
-      push(&made.ok, (upload_Bytes){block + at, size}, &totals);
-    }
-  }
+  for (uint64_t i = 0; i < blocks; i++) push_block(&made.ok, block, block_size, chunk_size, &totals);
 
   sprintf(text, "\r\n--%s--", boundary);
   push(&made.ok, TEXT(text), &totals);
@@ -60,10 +70,7 @@ static double run(const char *title, const char *boundary, upload_Bytes pattern,
 
   assert(totals.parts == 1 + blocks * copies * each.parts);
   assert(totals.content_bytes == 1 + blocks * copies * each.content_bytes);
-  double seconds = (double)(clock() - start) / CLOCKS_PER_SEC;
-  double speed = blocks * block_size / seconds / 1e6;
-  printf("%-36s %8.0f MB/s\n", title, speed);
-  return speed;
+  return print_speed(title, blocks * block_size, start);
 }
 
 static double run_content(const char *title, const char *boundary, upload_Bytes pattern,
@@ -99,6 +106,50 @@ static void test_no_boundary_makes_a_body_slow(void) {
   }
 }
 
+// Sends opening text that keeps coming within a byte of the boundary, and returns the speed. The
+// boundary repeats `unit` and ends in a `!`. The text repeats it too, with `between` after each
+// near miss.
+static double run_opening(const char *unit, const char *between, size_t boundary_size,
+                          size_t chunk_size) {
+  static char boundary[max_chunk_size], block[max_chunk_size], text[max_chunk_size + 100];
+  for (size_t i = 0; i < boundary_size; i++) boundary[i] = unit[i % strlen(unit)];
+  boundary[boundary_size] = 0;
+  size_t size = sprintf(text, "%s--%s", between, boundary), block_size = 0;
+  for (; block_size + size <= sizeof block; block_size += size) {
+    memcpy(block + block_size, text, size);
+  }
+
+  clock_t start = clock();
+  sprintf(text, "multipart/form-data; boundary=%.*s!", (int)boundary_size, boundary);
+  upload_SplitterOrProblem made = upload_Splitter_new(TEXT(text), upload_default_max_header_bytes);
+  assert(made.kind == upload_SplitterOrProblem_ok);
+
+  Totals totals = {0};
+  int blocks = 64;
+  for (int i = 0; i < blocks; i++) push_block(&made.ok, block, block_size, chunk_size, &totals);
+  sprintf(text, "\r\n--%.*s!--", (int)boundary_size, boundary);
+  push(&made.ok, TEXT(text), &totals);
+  assert(upload_Splitter_finish(&made.ok).kind == upload_NothingOrProblem_ok);
+  upload_drop_Splitter(&made.ok);
+  assert(totals.parts == 0 && totals.content_bytes == 0);
+
+  sprintf(text, "opening of %zu, in chunks of %zu", boundary_size, chunk_size);
+  return print_speed(text, blocks * block_size, start);
+}
+
+static void test_no_boundary_makes_opening_text_slow(void) {
+  const char *units[] = {"-", "a--", "b"}, *betweens[] = {"", "?", "\r\n"};
+  size_t boundary_sizes[] = {2002, 64000}, chunk_sizes[] = {1, 3, max_chunk_size};
+  for (int i = 0; i < 9; i++) {
+    const char *unit = units[i / 3], *between = betweens[i % 3];
+    double usual_speed = run_opening(unit, between, 70, 1);
+    for (int j = 0; j < 6; j++) {
+      double speed = run_opening(unit, between, boundary_sizes[j / 3], chunk_sizes[j % 3]);
+      assert(speed > usual_speed / 5);
+    }
+  }
+}
+
 static long peak_kilobytes(void) {
   struct rusage usage;
   getrusage(RUSAGE_SELF, &usage);
@@ -125,6 +176,7 @@ int main(void) {
   run_content("a long boundary, and only returns", long_boundary, TEXT("\r"), 64, max_chunk_size);
 
   test_no_boundary_makes_a_body_slow();
+  test_no_boundary_makes_opening_text_slow();
 
   upload_Bytes field = TEXT("\r\n--" BOUNDARY "\r\n" HEAD "\r\n\r\nvalue");
   run("a million small fields", BOUNDARY, field, (Totals){1, 5}, 96, max_chunk_size);
