@@ -1,12 +1,16 @@
 """Runs the small caller, whose path is in SAVE_UPLOAD."""
 
+import fcntl
 import os
 import pathlib
 import random
+import re
 import resource
 import signal
 import subprocess
 import tempfile
+import termios
+import time
 import unittest
 
 CONTENT_TYPE = "multipart/form-data; boundary=xyz"
@@ -19,6 +23,9 @@ def part(parameters, content):
 
 def file(name, content):
     return part(b'name="f"; filename="%s"' % name, content)
+
+
+TWO_FILES = file(b"a.txt", b"one") + file(b"b.txt", b"two")
 
 
 def limit_file_size(size):
@@ -38,6 +45,26 @@ class SaveUpload(unittest.TestCase):
         command = [os.environ["SAVE_UPLOAD"], self.folder, content_type]
         done = subprocess.run(command, input=body, capture_output=True, timeout=60, **options)
         return done.returncode, done.stdout.decode(), done.stderr.decode()
+
+    def start(self, body):
+        """Starts a run, and returns once it has dealt with `body` and is waiting for more."""
+        command = [os.environ["SAVE_UPLOAD"], self.folder, CONTENT_TYPE]
+        run = subprocess.Popen(command, stdin=subprocess.PIPE, stdout=subprocess.PIPE)
+        self.addCleanup(run.__exit__, None, None, None)
+        self.addCleanup(run.kill)
+
+        # It only reads again after a push, so the last byte is sent by itself.
+        for piece in [body[:-1], body[-1:]]:
+            run.stdin.write(piece)
+            run.stdin.flush()
+            deadline = time.monotonic() + 60
+            while fcntl.ioctl(run.stdin, termios.FIONREAD, bytes(4)) != bytes(4):
+                self.assertLess(time.monotonic(), deadline)
+                time.sleep(0.001)
+        return run
+
+    def final_files(self):
+        return {name: data for name, data in self.files().items() if re.match(r"\d+-", name)}
 
     def files(self):
         self.assertEqual(list(self.top.iterdir()), [self.folder])
@@ -103,6 +130,21 @@ class SaveUpload(unittest.TestCase):
         body = file(b"a", b"one") + file(b"b", b"two\r\n--xyz three") + CLOSING
         self.assertEqual(self.save(body), (1, "saved 1-a\n", message))
         self.assertEqual(self.files(), {"1-a": b"one"})
+
+    def test_nothing_is_kept_of_a_form_that_is_not_accepted(self):
+        refused = file(b"a.txt", b"one\r\n--xyz--two") + CLOSING
+        for body in [refused, TWO_FILES, b"\xef\xbb\xbf" + TWO_FILES + CLOSING]:
+            with self.subTest(body=body):
+                self.assertEqual(self.save(body)[:2], (1, ""))
+                self.assertEqual(self.files(), {})
+
+    def test_a_kill_leaves_no_final_name_and_does_not_hinder_the_next_run(self):
+        run = self.start(file(b"a.txt", b"one") + file(b"b.txt", b"x" * (1 << 20))[:-2])
+        run.kill()
+        run.wait()
+        self.assertEqual(self.final_files(), {})
+        self.assertEqual(self.save(TWO_FILES + CLOSING), (0, "saved 1-a.txt\nsaved 2-b.txt\n", ""))
+        self.assertEqual(self.final_files(), {"1-a.txt": b"one", "2-b.txt": b"two"})
 
     def test_bad_arguments(self):
         for arguments in [[], [self.folder], [self.top / "missing", CONTENT_TYPE]]:
