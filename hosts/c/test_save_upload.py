@@ -49,7 +49,8 @@ class SaveUpload(unittest.TestCase):
     def start(self, body):
         """Starts a run, and returns once it has dealt with `body` and is waiting for more."""
         command = [os.environ["SAVE_UPLOAD"], self.folder, CONTENT_TYPE]
-        run = subprocess.Popen(command, stdin=subprocess.PIPE, stdout=subprocess.PIPE)
+        pipe = subprocess.PIPE
+        run = subprocess.Popen(command, stdin=pipe, stdout=pipe, stderr=pipe)
         self.addCleanup(run.__exit__, None, None, None)
         self.addCleanup(run.kill)
 
@@ -145,6 +146,50 @@ class SaveUpload(unittest.TestCase):
         self.assertEqual(self.final_files(), {})
         self.assertEqual(self.save(TWO_FILES + CLOSING), (0, "saved 1-a.txt\nsaved 2-b.txt\n", ""))
         self.assertEqual(self.final_files(), {"1-a.txt": b"one", "2-b.txt": b"two"})
+
+    def test_a_final_name_is_only_given_to_a_whole_file_of_an_accepted_form(self):
+        draw = random.Random(3)
+        damage = [b"\r\n--xyz--two", b"\r\n--xyz two", b"\r\n--xyz\r\nbad header\r\n\r\n"]
+        for fate in ["whole", "cut", "damaged", "killed"] * 50:
+            sizes = draw.choices([0, 1, 5000, 200_000], k=draw.randint(1, 3))
+            sent = {f"{n}-f": draw.randbytes(size) for n, size in enumerate(sizes, 1)}
+            contents = list(sent.values())
+            if fate == "damaged":
+                n = draw.randrange(len(contents))
+                at = draw.randint(0, len(contents[n]))
+                contents[n] = contents[n][:at] + draw.choice(damage) + contents[n][at:]
+            body = b"".join(file(b"f", content) for content in contents) + b"--xyz--"
+            size = draw.choice([draw.randrange(len(body)), len(body) - draw.randint(1, 12)])
+
+            before = self.files()
+            if fate == "killed":
+                run = self.start((body + b"\r\n")[: size + draw.choice([0, 3])])
+                run.kill()
+                self.assertEqual((run.communicate()[0], self.final_files()), (b"", {}), sizes)
+            elif fate == "whole":
+                lines = "".join(f"saved {name}\n" for name in sent)
+                self.assertEqual(self.save(body), (0, lines, ""), sizes)
+                self.assertTrue(self.files() == before | sent, sizes)
+                for name in sent:
+                    (self.folder / name).unlink()
+            else:
+                done = self.save(body[:size] if fate == "cut" else body)
+                self.assertEqual(done[:2], (1, ""), (fate, sizes))
+                self.assertTrue(self.files() == before, (fate, sizes))
+
+    def test_runs_that_share_a_folder_do_not_mix_or_replace_their_files(self):
+        runs = [self.start(file(b"a", b"run %d" % n) + file(b"b%d" % n, b"two")) for n in range(4)]
+        self.assertEqual(self.final_files(), {})
+        self.assertEqual(runs.pop().communicate()[0], b"")
+        for run in runs:
+            run.stdin.write(CLOSING)
+        for run in runs:
+            run.stdin.close()
+
+        codes = [run.wait(60) for run in runs]
+        self.assertEqual(sorted(codes), [0, 1, 1])
+        others = {f"2-b{n}": b"two" for n in range(3)}
+        self.assertEqual(self.files(), {"1-a": b"run %d" % codes.index(0)} | others)
 
     def test_bad_arguments(self):
         for arguments in [[], [self.folder], [self.top / "missing", CONTENT_TYPE]]:
