@@ -10,9 +10,6 @@
   rest is ignored, with no refusal. Refusing text after a lone one would catch only some such files.
 - **Is `\\` in a field's name one backslash or two?** Go means one, and a browser means two. Nothing
   in the header tells them apart, and it's read as one.
-- **Should the small caller keep a form's files only once the whole form is accepted?** It writes
-  each under its final name, and keeps it at `part_end`. So a file is left short if the caller is
-  killed, or if a whole boundary in its content ended it, even when the form is then refused.
 - **Who keeps the rest of a chunk during a pause?** The server does, and pushes it again to resume.
   Otherwise the library would hold more than a possible boundary.
 
@@ -28,6 +25,8 @@
 7. No upload can crash the server, hang it or fill its memory.
 8. If my form is accepted, nothing that was ignored before its first boundary had that boundary in
    it, however the body was cut into chunks.
+9. A file that the small caller leaves under its final name is whole, and came from an accepted
+   form.
 
 ## Other rules
 **Boundaries**
@@ -66,6 +65,13 @@
 
 **The small caller**
 - It saves a file as `N-name`, and never replaces one. It skips one that has no name, and reports
-  that unless the file is empty. It removes a file that's cut off, and keeps those before it.
+  that unless the file is empty.
+- Fields are printed as they arrive. Files get their names only once the whole form is accepted,
+  and the `saved` lines come then, in the form's order. If one can't be saved, that's reported, and
+  the others are saved.
+- After a refused or incomplete form, or a failed read of the body, the folder is as it was before,
+  and no `saved` line is printed.
+- A kill may leave working files, which don't hinder a later run. A kill while an accepted form's
+  files are being named leaves only some of them saved.
 - It exits with 1 if the form was refused or incomplete or a file wasn't saved, and 2 for bad
   arguments.

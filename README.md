@@ -17,6 +17,12 @@ printf '%s\r\n' '--xyz' 'Content-Disposition: form-data; name="title"' '' 'Holid
 ```
 That prints `title = Holiday` and `saved 1-notes.txt`.
 
+This small caller gives a file its `N-name` only once the whole form is accepted. Until then it
+keeps working files in the same folder, whose names begin with `.partial.`. A kill may leave some.
+They don't hinder a later run, and you can delete them when no run is using the folder. The folder's
+file system has to have hard links. Each file is synced to disk before it's named, which took about
+a millisecond for a small one.
+
 ## Call it
 Start from [hosts/c/save_upload.c](hosts/c/save_upload.c), which saves files, skips parts and pauses
 for its disk. The build writes out/upload.h, which documents each type and function.
@@ -40,7 +46,7 @@ answers with one of these:
 What the server has to do:
 - Copy whatever it needs from an event before the callback returns. Strings have a size, and no
   zero byte after them.
-- Discard a part that has no `part_end`, and accept the form only if `finish` succeeds.
+- Discard a part that has no `part_end`, and keep the others only if `finish` succeeds.
 - Treat a file name as a suggestion. It has no directory, but it may be very long, already taken,
   or special, as `.htaccess` and Windows' `NUL` are. A file may have content and no usable name.
 - Limit the size of a body and the number of its parts, if it wants to. The library doesn't.

@@ -2,15 +2,21 @@
 // prints the fields, and saves the files in a folder.
 //
 //     save_upload FOLDER CONTENT_TYPE < body
+//
+// A `part_end` is only final once the form is accepted. Until then, a file is kept as two working
+// files: one has its content, and the other the name that it will get. The names are on disk so
+// that a form with very many files can't fill the memory.
 #define _POSIX_C_SOURCE 200809L
 
 #include "upload.h"
 
 #include <errno.h>
 #include <fcntl.h>
+#include <inttypes.h>
 #include <stdio.h>
 #include <stdlib.h>
 #include <string.h>
+#include <sys/random.h>
 #include <unistd.h>
 
 // How far the upload may get ahead of the disk.
@@ -18,9 +24,11 @@ enum { max_unsynced_bytes = 8 << 20 };
 
 typedef struct {
   int folder;
+  uint64_t id;  // It's random, so that no other run has the same working files, even a killed one.
   bool is_in_field;
-  FILE *file;       // The file that's being written, or NULL.
-  char *file_name;  // Its name in the folder.
+  FILE *file;          // The file that's being written, or NULL.
+  char *file_name;     // The name that it will get in the folder.
+  size_t whole_count;  // How many files are waiting for the form to be accepted.
   size_t file_count, unsynced_bytes;
   bool has_failed;
 } Request;
@@ -31,16 +39,42 @@ static void report(Request *request, upload_Problem problem) {
   request->has_failed = true;
 }
 
+static void report_errno(Request *request, const char *what) {
+  fprintf(stderr, "save_upload: %s: %s\n", what, strerror(errno));
+  request->has_failed = true;
+}
+
+typedef struct { char text[64]; } WorkingName;
+
+// `index` counts the whole files before this one, and `kind` is "data" or "name".
+static WorkingName working_name(const Request *request, size_t index, const char *kind) {
+  WorkingName name;
+  snprintf(name.text, sizeof name.text, ".partial.%016" PRIx64 ".%zu.%s", request->id, index, kind);
+  return name;
+}
+
+// Makes a working file for the current part, or returns NULL.
+static FILE *make_working_file(const Request *request, const char *kind) {
+  WorkingName name = working_name(request, request->whole_count, kind);
+  int descriptor = openat(request->folder, name.text, O_WRONLY | O_CREAT | O_EXCL, 0600);
+  if (descriptor < 0) return NULL;
+  FILE *file = fdopen(descriptor, "wb");
+  if (!file) abort();
+  return file;
+}
+
+static void remove_working_files(const Request *request, size_t index) {
+  unlinkat(request->folder, working_name(request, index, "data").text, 0);
+  unlinkat(request->folder, working_name(request, index, "name").text, 0);
+}
+
+static bool sync_file(FILE *file) { return fflush(file) == 0 && fdatasync(fileno(file)) == 0; }
+
 // Removes a file that didn't arrive whole, or that couldn't be written.
 static void discard_file(Request *request) {
   if (request->file) fclose(request->file);
   request->file = NULL;
-  unlinkat(request->folder, request->file_name, 0);
-}
-
-static void report_errno(Request *request, const char *what) {
-  fprintf(stderr, "save_upload: %s: %s\n", what, strerror(errno));
-  request->has_failed = true;
+  remove_working_files(request, request->whole_count);
 }
 
 static upload_Reply give_up_on_file(Request *request) {
@@ -51,20 +85,14 @@ static upload_Reply give_up_on_file(Request *request) {
 
 static upload_Reply begin_file(Request *request, upload_Text name) {
   // The client chose the name. A number in front keeps it from being a special one, such as
-  // .htaccess, and O_EXCL keeps it from replacing another file.
+  // .htaccess or a working file's.
   size_t size = name.size + 32;
   request->file_name = realloc(request->file_name, size);
   if (!request->file_name) abort();
   snprintf(request->file_name, size, "%zu-%.*s", ++request->file_count, (int)name.size, name.data);
 
-  int descriptor = openat(request->folder, request->file_name, O_WRONLY | O_CREAT | O_EXCL, 0600);
-  if (descriptor < 0) {
-    report_errno(request, request->file_name);
-    return upload_Reply_skip;
-  }
-
-  request->file = fdopen(descriptor, "wb");
-  if (!request->file) abort();
+  request->file = make_working_file(request, "data");
+  if (!request->file) return give_up_on_file(request);
   request->unsynced_bytes = 0;
   return upload_Reply_proceed;
 }
@@ -94,12 +122,21 @@ static upload_Reply write_content(Request *request, upload_Bytes bytes) {
   return request->unsynced_bytes < max_unsynced_bytes ? upload_Reply_proceed : upload_Reply_pause;
 }
 
+static bool write_name(const Request *request) {
+  FILE *file = make_working_file(request, "name");
+  if (!file) return false;
+  bool is_written = fputs(request->file_name, file) != EOF;
+  return fclose(file) == 0 && is_written;
+}
+
 static upload_Reply end_part(Request *request) {
   if (request->file) {
-    bool is_written = fclose(request->file) == 0;
+    // Without the sync, a power cut could keep the file's final name and lose its content.
+    if (!sync_file(request->file)) return give_up_on_file(request);
+    bool is_closed = fclose(request->file) == 0;
     request->file = NULL;
-    if (!is_written) return give_up_on_file(request);
-    printf("saved %s\n", request->file_name);
+    if (!is_closed || !write_name(request)) return give_up_on_file(request);
+    request->whole_count++;
   }
 
   if (request->is_in_field) putchar('\n');
@@ -125,14 +162,15 @@ static bool push_chunk(upload_Splitter *splitter, Request *request, upload_Bytes
     chunk.data += pushed.ok.used;
     chunk.size -= pushed.ok.used;
     request->unsynced_bytes = 0;
-    if (fflush(request->file) != 0 || fdatasync(fileno(request->file)) != 0) {
+    if (!sync_file(request->file)) {
       give_up_on_file(request);
       upload_Splitter_skip_part(splitter);
     }
   }
 }
 
-static void read_body(upload_Splitter *splitter, Request *request) {
+// Returns true if the form is accepted.
+static bool read_body(upload_Splitter *splitter, Request *request) {
   uint8_t buffer[1 << 16];
   ssize_t size;
   while ((size = read(STDIN_FILENO, buffer, sizeof buffer)) > 0) {
@@ -145,6 +183,37 @@ static void read_body(upload_Splitter *splitter, Request *request) {
   upload_NothingOrProblem finished = upload_Splitter_finish(splitter);
   if (finished.kind == upload_NothingOrProblem_failed) report(request, finished.failed);
   if (request->file) discard_file(request);
+
+  // If a read failed, the rest of the body might have had the form refused.
+  return size >= 0 && finished.kind != upload_NothingOrProblem_failed;
+}
+
+// Returns what `write_name` wrote, which the caller has to free, or NULL.
+static char *read_name(const Request *request, size_t index) {
+  int descriptor = openat(request->folder, working_name(request, index, "name").text, O_RDONLY);
+  if (descriptor < 0) return NULL;
+  FILE *file = fdopen(descriptor, "rb");
+  if (!file) abort();
+  char *name = NULL;
+  size_t capacity = 0;
+  bool is_read = getline(&name, &capacity, file) > 0 && !ferror(file);
+  fclose(file);
+  if (is_read) return name;
+  free(name);
+  return NULL;
+}
+
+// Gives a whole file its final name. Unlike a rename, a link never replaces another file.
+static void save_file(Request *request, size_t index) {
+  WorkingName content = working_name(request, index, "data");
+  char *name = read_name(request, index);
+  if (name && linkat(request->folder, content.text, request->folder, name, 0) == 0) {
+    printf("saved %s\n", name);
+  } else {
+    report_errno(request, name ? name : content.text);
+  }
+
+  free(name);
 }
 
 int main(int argc, char **argv) {
@@ -159,6 +228,8 @@ int main(int argc, char **argv) {
     return 2;
   }
 
+  if (getentropy(&request.id, sizeof request.id) != 0) abort();
+
   upload_Bytes content_type = {(const uint8_t *)argv[2], strlen(argv[2])};
   upload_SplitterOrProblem made =
     upload_Splitter_new(content_type, upload_default_max_header_bytes);
@@ -167,7 +238,12 @@ int main(int argc, char **argv) {
     return 1;
   }
 
-  read_body(&made.ok, &request);
+  bool is_accepted = read_body(&made.ok, &request);
+  for (size_t index = 0; index < request.whole_count; index++) {
+    if (is_accepted) save_file(&request, index);
+    remove_working_files(&request, index);
+  }
+
   upload_drop_Splitter(&made.ok);
   free(request.file_name);
   if (fflush(stdout) != 0 || ferror(stdout)) report_errno(&request, "standard output");

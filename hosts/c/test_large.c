@@ -61,7 +61,9 @@ static double run(const char *title, const char *boundary, upload_Bytes pattern,
   sprintf(text, "--%s\r\n" HEAD "\r\n\r\n!", boundary);
   push(&made.ok, TEXT(text), &totals);
   uint64_t blocks = (megabytes << 20) / block_size;
-  for (uint64_t i = 0; i < blocks; i++) push_block(&made.ok, block, block_size, chunk_size, &totals);
+  for (uint64_t i = 0; i < blocks; i++) {
+    push_block(&made.ok, block, block_size, chunk_size, &totals);
+  }
 
   sprintf(text, "\r\n--%s--", boundary);
   push(&made.ok, TEXT(text), &totals);

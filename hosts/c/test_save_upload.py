@@ -107,8 +107,8 @@ class SaveUpload(unittest.TestCase):
     def test_a_file_that_is_cut_off_is_removed(self):
         message = "save_upload: the body ended before its closing boundary\n"
         body = file(b"a", b"one") + file(b"b", b"two")
-        self.assertEqual(self.save(body), (1, "saved 1-a\n", message))
-        self.assertEqual(self.files(), {"1-a": b"one"})
+        self.assertEqual(self.save(body), (1, "", message))
+        self.assertEqual(self.files(), {})
 
     def test_a_file_that_cannot_be_made_is_skipped(self):
         (self.folder / "1-a").write_bytes(b"old")
@@ -129,8 +129,25 @@ class SaveUpload(unittest.TestCase):
     def test_a_file_that_a_refusal_cuts_off_is_removed(self):
         message = "save_upload: a boundary has other text after it on its line\n"
         body = file(b"a", b"one") + file(b"b", b"two\r\n--xyz three") + CLOSING
-        self.assertEqual(self.save(body), (1, "saved 1-a\n", message))
-        self.assertEqual(self.files(), {"1-a": b"one"})
+        self.assertEqual(self.save(body), (1, "", message))
+        self.assertEqual(self.files(), {})
+
+    def test_a_read_that_fails_keeps_nothing(self):
+        # With the writer still open, a pipe that doesn't block fails the read after the body.
+        reader, writer = os.pipe()
+        self.addCleanup(os.close, reader)
+        self.addCleanup(os.close, writer)
+        os.set_blocking(reader, False)
+        os.write(writer, TWO_FILES + b"--xyz--")
+        self.assertEqual(self.save(None, stdin=reader)[:2], (1, ""))
+        self.assertEqual(self.files(), {})
+
+    def test_many_files_are_saved_in_order_with_few_descriptors(self):
+        body = b"".join(file(b"f", b"%d" % n) + part(b"name=n", b"v") for n in range(1, 101))
+        limit = lambda: resource.setrlimit(resource.RLIMIT_NOFILE, (10, 10))
+        lines = "n = v\n" * 100 + "".join(f"saved {n}-f\n" for n in range(1, 101))
+        self.assertEqual(self.save(body + CLOSING, preexec_fn=limit), (0, lines, ""))
+        self.assertEqual(self.files(), {f"{n}-f": b"%d" % n for n in range(1, 101)})
 
     def test_nothing_is_kept_of_a_form_that_is_not_accepted(self):
         refused = file(b"a.txt", b"one\r\n--xyz--two") + CLOSING
@@ -143,7 +160,7 @@ class SaveUpload(unittest.TestCase):
         run = self.start(file(b"a.txt", b"one") + file(b"b.txt", b"x" * (1 << 20))[:-2])
         run.kill()
         run.wait()
-        self.assertEqual(self.final_files(), {})
+        self.assertEqual({name[:9] for name in self.files()}, {".partial."})
         self.assertEqual(self.save(TWO_FILES + CLOSING), (0, "saved 1-a.txt\nsaved 2-b.txt\n", ""))
         self.assertEqual(self.final_files(), {"1-a.txt": b"one", "2-b.txt": b"two"})
 
