@@ -1,17 +1,7 @@
 # Notes
 
 ## Open questions about the spec
-- **What if content has the whole boundary at the start of a line?** RFC 2046 forbids it, and the
-  spec only speaks of "most of a boundary". `--BOUNDARYx` is passed on as content, since a nested
-  body's boundary often begins with the outer one. A line that goes on with a blank or with `--`,
-  and then with other text, is refused, since cutting the part there would lose the rest silently.
-  After `--`, the part's end has already been reported when the refusal comes.
-  But a lone CR or LF after that `--` closes the form, as CR LF does, so the file ends there and the
-  rest is ignored, with no refusal. Refusing text after a lone one would catch only some such files.
-- **Is `\\` in a field's name one backslash or two?** Go means one, and a browser means two. Nothing
-  in the header tells them apart, and it's read as one.
-- **Who keeps the rest of a chunk during a pause?** The server does, and pushes it again to resume.
-  Otherwise the library would hold more than a possible boundary.
+None.
 
 ## Rules that must always hold
 1. My file arrives byte for byte, however the body is cut into chunks, and even if it contains most
@@ -38,10 +28,16 @@
   still be a good boundary is incomplete.
 - A boundary may have spaces or tabs after it, and may come straight after a part's blank line.
 - Other text before the first boundary is ignored, however long, at a cost in proportion to its
-  size. So is text after the closing boundary's line. That line needs no line break, and a lone LF
-  or CR ends it too.
+  size. So is text after the closing boundary's line, which needs no line break.
+- A lone CR or LF after the closing `--` closes the form, as CR LF does, even in the middle of what
+  was meant as a file.
+- `--BOUNDARYx` inside a part is content. A line that goes on from the boundary with a blank or with
+  `--`, and then with other text, is refused with `bad_boundary_line`.
+- `--BOUNDARY--text` ends the part before the form is refused, so a `part_end` is final only once
+  `finish` succeeds.
 - A boundary string may be of any length, but can't be empty or have a CR or LF.
 - Bytes that were being held back when a body ends early are never delivered.
+- During a pause the server keeps the rest of the chunk, and pushes it again to resume.
 
 **Headers**
 - Only `multipart/form-data` is accepted. A nested multipart body is one part's content, and
@@ -50,8 +46,9 @@
 - A repeated Content-Disposition, Content-Type, `boundary`, `name`, `filename` or `filename*` is
   refused. So is a header with a zero byte or a lone CR or LF, or whose name begins with `--`.
 - A header may be folded over several lines.
-- In quotes, `\"` and `\\` are escapes, unless the header only makes sense without them. Any other
-  backslash is kept, and so is the `%22` that a browser writes for a quote.
+- In quotes, `\"` and `\\` are escapes, unless the header only makes sense without them. So `\\` in
+  a quoted name is one backslash. Any other backslash is kept, and so is the `%22` that a browser
+  writes for a quote.
 - After a refusal nothing more is delivered, but the parts before it already have been.
 - A problem keeps its number in C.
 

@@ -60,6 +60,13 @@ Running out of memory aborts the process, unless the call is inside `upload_TRY`
   form is refused with `upload_Problem_damaged_first_boundary`. That keeps a byte order mark or a
   lone LF from losing the first part. It also refuses a valid body whose opening text quotes its own
   boundary.
+- A lone CR or LF after the closing `--` closes the form. So a file that has such a line is cut
+  there, later parts are ignored, and the form is accepted.
+- A line `--BOUNDARY--text` ends the part before the form is refused, so a `part_end` is final only
+  once `finish` succeeds.
+- `\\` in a quoted name is one backslash, as Go means it. A browser means two.
+- `max_header_bytes` has to be from 0 to 2^56. Any other value, such as `INT64_MAX`, aborts the
+  process, outside `upload_TRY`.
 
 ## What's proved
 [parse/body.stet](parse/body.stet) says what a whole body means, and [receipt.stet](receipt.stet)
@@ -117,8 +124,10 @@ and the problem that's given to `describe`. A bad one aborts the process, outsid
 - That a real callback gets what the proofs say. Generated forms, whole, cut and damaged, are
   compared with what was sent, and with a plain version (tests/model.tests).
 - The C interface and the small caller, which test/hosts.sh builds and runs. It needs cc with its
-  sanitizers, and python3.
+  sanitizers, and python3. The caller is sent whole, cut and damaged forms, is killed as it waits
+  for more, and shares its folder with other runs. No test cuts the power.
 - Speed and memory. A 5 GiB file and a set of hostile bodies add less than 4 MiB to the process. On
   one core, with its input in cache, it read about 30 GB/s of a file in 64 KiB chunks, 1.5 million
   small fields a second, and 450 MB/s of content that's all near-boundaries. In 1-byte chunks, a
-  64 KB boundary is about as fast as a usual one.
+  64 KB boundary is about as fast as a usual one. Text before the first boundary is read at 200 MB/s
+  or more in 64 KiB chunks, and no boundary that was tried makes it much slower in small ones.

@@ -153,6 +153,16 @@ static void test_null_for_empty_bytes(void) {
   upload_drop_Splitter(&connection.splitter);
 }
 
+static void test_the_range_of_max_header_bytes(void) {
+  int64_t limits[] = {0, INT64_C(1) << 56};
+  for (int i = 0; i < 2; i++) {
+    upload_SplitterOrProblem made =
+      upload_Splitter_new(bytes_of("multipart/form-data; boundary=xyz"), limits[i]);
+    assert(made.kind == upload_SplitterOrProblem_ok);
+    upload_drop_Splitter(&made.ok);
+  }
+}
+
 static void test_a_refused_body(void) {
   Connection connection = {.splitter = new_splitter()};
   upload_Bytes chunk = bytes_of("--xyz\r\nContent-Type: text/plain\r\n\r\n");
@@ -168,6 +178,7 @@ int main(void) {
   test_a_connection_that_drops_anywhere();
   test_a_skip_during_a_pause();
   test_null_for_empty_bytes();
+  test_the_range_of_max_header_bytes();
   test_a_refused_body();
   puts("test_library: passed");
 }
