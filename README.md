@@ -129,5 +129,5 @@ and the problem that's given to `describe`. A bad one aborts the process, outsid
 - Speed and memory. A 5 GiB file and a set of hostile bodies add less than 4 MiB to the process. On
   one core, with its input in cache, it read about 30 GB/s of a file in 64 KiB chunks, 1.5 million
   small fields a second, and 450 MB/s of content that's all near-boundaries. In 1-byte chunks, a
-  64 KB boundary is about as fast as a usual one. Text before the first boundary is read at 200 MB/s
-  or more in 64 KiB chunks, and no boundary that was tried makes it much slower in small ones.
+  64 KB boundary is about as fast as a usual one. It read opening text that's all near-boundaries at
+  200 to 550 MB/s in 64 KiB chunks, and at about 60 in 1-byte ones, whatever the boundary's size.

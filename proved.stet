@@ -36,10 +36,7 @@ pub proof fn no_boundary_is_ignored(sent: [u8], boundary: [u8], max_header_bytes
     not body.has("--".bytes + boundary, at)
   }
 
-  prove body.marker() == "--".bytes + boundary
   first = body.boundary(first_start)
-  prove first < body.bytes.size and not body.has_damaged_start()
-  prove body.has(body.delimiter, first)
   prove body.has(body.marker(), first + 2)
   marker = body.find_marker(first_start)
   prove marker <= first + 2 and body.may_have_boundary(marker - 2)
@@ -57,10 +54,7 @@ pub proof fn other_opening_text_is_allowed(sent: [u8], boundary: [u8], max_heade
 
   prove body.marker() == "--".bytes + boundary
   if first == body.bytes.size { return }
-  prove body.has(body.delimiter, first)
   prove body.has(body.marker(), first + 2)
-  prove body.find_marker(first_start) == first + 2
-  prove body.may_have_boundary(first)
 }
 
 // A body that has no closing boundary is never accepted.
@@ -102,9 +96,6 @@ proof fn cut_start_is_good(body: Body, cut: Body) {
   prove body.has(body.marker(), at)
   first = body.find_marker(first_start)
   prove cut.has(cut.marker(), first)
-  prove first == at
-  prove body.may_have_boundary(at - 2)
-  prove cut.may_have_boundary(at - 2)
 }
 
 proof fn is_incomplete_from(body: Body, cut: Body, start: Int) {

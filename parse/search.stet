@@ -27,12 +27,9 @@ pub fn Search.new(take pattern: List<u8>) -> Search {
 
   var fallbacks: List<Size> = [0]
   for last in 1..pattern.size {
-    invariant fallbacks.size == last and are_fallbacks(pattern, fallbacks)
-
+    // A fallback is what this search would have matched if it had begun a byte later.
     text: ProofOnly<List<u8>> = proof_only(pattern[1..last])
     matched = advance(pattern, fallbacks, text, fallbacks[last - 1], pattern[last])
-    prove pattern[1..last + 1] == pattern[1..last] + [pattern[last]]
-    prove is_longest_match(pattern, pattern[1..last + 1], matched)
     fallbacks.push(matched)
   }
 
@@ -46,18 +43,14 @@ pub fn Search.finds(edit self, bytes: [u8]) -> Bool {
 
   var matched = @matched
   for at, byte in bytes {
-    invariant matched < @pattern.size and is_longest_match(@pattern, @seen + bytes[..at], matched)
-    invariant not occurs(@pattern, @seen + bytes[..at])
+    // The count stands for all of the stream so far, which is why none of it has to be kept.
+    invariant is_longest_match(@pattern, @seen + bytes[..at], matched)
 
     matched = advance(@pattern, @fallbacks, proof_only(@seen + bytes[..at]), matched, byte)
-    prove @seen + bytes[..at + 1] == @seen + bytes[..at] + [byte]
-    prove is_longest_match(@pattern, @seen + bytes[..at + 1], matched)
     if matched == @pattern.size {
       prove appears_at(@seen + bytes, @pattern, @seen.size + at + 1 - matched)
       return true
     }
-
-    proof ends_here(@pattern, @seen + bytes[..at], byte, matched)
   }
 
   @matched = matched
@@ -83,13 +76,10 @@ fn advance(
     decreases size
     invariant size <= matched and may_go_on(pattern, text, byte, size)
 
-    proof falls_back(pattern, text, byte, size, fallbacks[size - 1])
     size = fallbacks[size - 1]
   }
 
-  next = if pattern[size] == byte { size + 1 } else { 0 }
-  proof goes_on(pattern, text, byte, size, next)
-  next
+  if pattern[size] == byte { size + 1 } else { 0 }
 }
 
 // True if the text ends with the first `size` bytes of the pattern.
@@ -113,49 +103,5 @@ spec fn are_fallbacks(pattern: [u8], fallbacks: [Size]) -> Bool {
 spec fn may_go_on(pattern: [u8], text: [u8], byte: u8, size: Int) -> Bool {
   is_match(pattern, text, size) and every longer in size + 1..pattern.size {
     not (is_match(pattern, text, longer) and pattern[longer] == byte)
-  }
-}
-
-// The shorter matches of a text are those of the bytes that it has matched.
-proof fn falls_back(pattern: [u8], text: [u8], byte: u8, size: Int, next: Int) {
-  require 0 < size < pattern.size, pattern[size] != byte, may_go_on(pattern, text, byte, size)
-  require is_longest_match(pattern, pattern[1..size], next)
-  claim may_go_on(pattern, text, byte, next)
-
-  prove every shorter in 0..size {
-    is_match(pattern, text, shorter) == is_match(pattern, pattern[1..size], shorter)
-  } by {
-    is_inside(pattern, text, size, shorter)
-  }
-}
-
-proof fn is_inside(pattern: [u8], text: [u8], size: Int, shorter: Int) {
-  require 0 <= shorter < size, is_match(pattern, text, size)
-  claim is_match(pattern, text, shorter) == is_match(pattern, pattern[1..size], shorter)
-
-  prove every at in 0..shorter {
-    text[text.size - shorter + at] == pattern[size - shorter + at]
-  }
-}
-
-proof fn goes_on(pattern: [u8], text: [u8], byte: u8, size: Int, next: Int) {
-  require size < pattern.size, may_go_on(pattern, text, byte, size)
-  require if pattern[size] == byte { next == size + 1 } else { size == 0 and next == 0 }
-  claim is_longest_match(pattern, text + [byte], next)
-
-  prove every longer in 1..pattern.size + 1 {
-    is_match(pattern, text + [byte], longer)
-      == (is_match(pattern, text, longer - 1) and pattern[longer - 1] == byte)
-  }
-}
-
-proof fn ends_here(pattern: [u8], text: [u8], byte: u8, size: Int) {
-  require not occurs(pattern, text), is_longest_match(pattern, text + [byte], size)
-  require size < pattern.size
-  claim not occurs(pattern, text + [byte])
-
-  prove not is_match(pattern, text + [byte], pattern.size)
-  prove every at in 0..text.size + 1 { not appears_at(text + [byte], pattern, at) } by {
-    prove not appears_at(text, pattern, at)
   }
 }

@@ -35,14 +35,10 @@ proof fn is_found_in_opening(before: Splitter, input: [u8], found: Found) {
       }
       :released(bytes) => {
         rules_out_unfinished(body, held + input, at - held.size, held.size)
-        marker_is_damage(body, at)
-        prove seen + bytes == body.between(first_start, at)
       }
       :held => {}
       :boundary(ending, _) => {
         prove body.has(body.delimiter + ending.text.bytes, at - held.size)
-        prove body.has_boundary(at - held.size)
-        is_seen_as_boundary(body, at - held.size, body.bytes.size)
         start_is_good(body, at - held.size)
       }
     }
@@ -72,14 +68,6 @@ proof fn marker_is_damage(body: Body, end: Int) {
   require first_start <= end <= body.bytes.size
   require every at in 0..end { not body.may_have_boundary(at) }
   claim body.has_damaged_start() or not occurs(body.marker(), body.between(first_start, end))
-
-  if body.find_marker(first_start) >= end {
-    prove every at in 0..end - first_start {
-      not appears_at(body.between(first_start, end), body.marker(), at)
-    } by {
-      prove not body.has(body.marker(), at + first_start)
-    }
-  }
 }
 
 proof fn start_is_good(body: Body, end: Int) {
@@ -90,15 +78,9 @@ proof fn start_is_good(body: Body, end: Int) {
   at = body.find_marker(first_start)
   if at == body.bytes.size { return }
 
-  // The marker has no carriage return, so it can't run on into the delimiter.
+  // The marker isn't in the text before `end`. It has no carriage return, so it can't run on into
+  // the delimiter either, and the first one is the delimiter's own.
   prove not appears_at(body.between(first_start, end), body.marker(), at - first_start)
-  prove at + body.marker().size > end
-  prove body.bytes[end] == '\r'
-  if at <= end { prove body.bytes[end] == body.marker()[end - at] }
-  prove at > end
-  prove body.bytes[end + 1] == '\n'
-  prove at >= end + 2
-  prove body.has(body.delimiter, end)
   prove body.has(body.marker(), end + 2)
 }
 
@@ -110,9 +92,6 @@ proof fn ends_undamaged(splitter: Splitter) {
       not body.has_damaged_start()
     }
   } by {
-    if splitter.opening is not none {
-      prove body.between(at - held.size, at) == held
-      start_is_good(body, at - held.size)
-    }
+    if splitter.opening is not none { start_is_good(body, at - held.size) }
   }
 }

@@ -121,10 +121,6 @@ proof fn gathers_line(before: Splitter, input: [u8], used: Int) {
         and end <= body.next_start(start)
         and is_whole == (end == body.next_start(start))
     }
-  } by {
-    prove end <= body.next_start(start) by {
-      if body.next_start(start) < end { prove body.bytes[body.next_start(start) - 1] == '\n' }
-    }
   }
 }
 
