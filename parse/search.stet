@@ -22,7 +22,7 @@ pub type Search {
   claim every method { @pattern == old @pattern }
 
 pub fn Search.new(take pattern: List<u8>) -> Search {
-  proved require not pattern.is_empty()
+  require not pattern.is_empty()
   claim result.pattern == pattern and result.seen.is_empty()
 
   var fallbacks: List<Size> = [0]
