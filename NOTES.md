@@ -5,8 +5,9 @@ None.
 
 ## Rules that must always hold
 1. My file arrives byte for byte, however the body is cut into chunks, and even if it contains most
-   of a boundary.
-2. Content reaches the server in the push that brought it, unless it might still be a boundary.
+   of a boundary. Only a refusal or a skip cuts it short.
+2. Content that's within the limits reaches the server in the push that brought it, unless it might
+   still be a boundary.
 3. A suggested file name never includes a directory.
 4. A body that ends before its closing boundary is reported as incomplete, and a part that was cut
    off is never reported as ended.
@@ -17,6 +18,11 @@ None.
    it, however the body was cut into chunks.
 9. A file that the small caller leaves under its final name is whole, and came from an accepted
    form.
+10. My server is never given more parts than I allowed, more of a part than its limit, or anything
+    from beyond the body's limit.
+11. A form that's within my limits arrives just as it would with none.
+12. For the same skips, what's delivered and which problem is reported don't depend on how the body
+    was cut into chunks, or on pauses.
 
 ## Other rules
 **Boundaries**
@@ -52,6 +58,17 @@ None.
 - After a refusal nothing more is delivered, but the parts before it already have been.
 - A problem keeps its number in C.
 
+**The server's limits**
+- A bad limit is reported before anything that's wrong with the request's Content-Type.
+- A part that's too large is refused by the push that makes it certain. Bytes that might still be a
+  boundary count only once they prove to be content, and if the body ends first, it's incomplete.
+- The problem says file or field by what the part is, whichever limit applied.
+- After a pause at a part's last allowed bytes, the refusal waits for a push that isn't empty.
+- The first part too many is refused in place of its beginning, once its headers are whole and good.
+- With a body limit of N, the first N bytes give just the events and refusals that they would
+  without it. The next byte is refused unread, even if the form has closed, and pauses before it are
+  still obeyed. Bytes that are pushed again after a pause count once.
+
 **File names**
 - A part is a file if it has a `filename` of any kind. A `filename*` in UTF-8 wins over a plain one,
   and any other is passed over.
@@ -71,4 +88,7 @@ None.
 - A kill may leave working files, which don't hinder a later run. A kill while an accepted form's
   files are being named leaves only some of them saved.
 - It exits with 1 if the form was refused or incomplete or a file wasn't saved, and 2 for bad
-  arguments.
+  arguments. Those include a bad or missing value, an unknown option and a limit that's given twice.
+- Its last two arguments are always the folder and the Content-Type, even if they begin with `--`.
+- A form over a limit is refused like any other. A file with no name is skipped at its first
+  content, so it's only too large for a limit of 0.
