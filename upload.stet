@@ -6,6 +6,7 @@ must not panic
 
 part receipt, proofs/opening, proofs/reading
 
+import ./limits { Allowance, Limits }
 import ./parse/body { Body, first_start }
 import ./parse/boundary { Found, Scanner, is_delimiter, may_be_boundary }
 import ./parse/file_name
@@ -58,6 +59,7 @@ pub type Splitter {
   // Looks for the boundary in the text that's ignored. It's none once the first boundary is found.
   opening: Search?,
   max_header_bytes: Size,
+  body_allowance: Allowance,
   state: State = :content,
   header_bytes: List<u8> = [],
   // Whether a part has begun, and the server is waiting for the rest of it.
@@ -98,10 +100,26 @@ export fn Splitter.new(
       }
   }
 
+  Splitter.with_limits(content_type, max_header_bytes, Limits {})
+}
+
+// The same as `new`, for a server that limits uploads. It fails with `bad_limit` if a limit is
+// negative.
+export fn Splitter.with_limits(
+  content_type: [u8],
+  max_header_bytes: Size,
+  limits: Limits,
+) -> Splitter fails Problem {
+  checked = limits.check()
   var scanner = Scanner.new(headers.read_boundary(content_type))
   scanner.start_line()
   opening = Search.new(copy scanner.delimiter[2..])
-  Splitter { scanner, opening, max_header_bytes }
+  Splitter {
+    scanner,
+    opening,
+    max_header_bytes,
+    body_allowance: Allowance { left: checked.max_body_bytes },
+  }
 }
 
 // Reads the next chunk of the body, and calls `on_event` with what it finds. Once this has failed,
@@ -167,20 +185,23 @@ export fn Splitter.push(edit self, chunk: [u8], on_event: fn(Event) -> Reply) ->
 
   if @state is :failed(problem) { fail problem }
 
+  // A step may look further than it reads, so it's never shown what's beyond the body's limit.
+  input = chunk[..@body_allowance.room_for(chunk.size)]
   var used = 0
-  while used < chunk.size {
+  while used < input.size {
     invariant Splitter.step.calls.size <= 2 * used + if @scanner.held.is_empty() { 1 } else { 0 }
     invariant @receipt.position == old @receipt.position + used
     invariant every body: Body {
       if (old self).expects(body, chunk) { @is_reading(body) }
     }
 
-    step = @step(chunk[used..]) catch problem {
+    step = @step(input[used..]) catch problem {
       @state = :failed(problem)
       fail problem
     }
 
     used += step.used
+    _ = @body_allowance.spend(step.used)
     @receipt = proof_only(@receipt.after_reading(step.used))
     reply = match take step.output {
       :nothing => continue
@@ -193,6 +214,11 @@ export fn Splitter.push(edit self, chunk: [u8], on_event: fn(Event) -> Reply) ->
       :pause => return Progress { used, is_paused: true }
       :skip => @skip_part()
     }
+  }
+
+  if used < chunk.size {
+    @state = :failed(:body_too_large)
+    fail Problem.body_too_large
   }
 
   Progress { used, is_paused: false }

@@ -8,4 +8,9 @@ pub table Problem        | message: Str {
   bad_boundary_line      | "a boundary has other text after it on its line"
   incomplete             | "the body ended before its closing boundary"
   damaged_first_boundary | "the first boundary is damaged, or is quoted in the text before it"
+  body_too_large         | "the body is too large"
+  too_many_parts         | "the form has too many parts"
+  file_too_large         | "a file is too large"
+  field_too_large        | "a field is too large"
+  bad_limit              | "a limit is negative, or a name is listed twice"
 }

@@ -20,7 +20,10 @@ enum { body_size = sizeof body - 1 };
 static_assert(upload_Problem_not_form_data == 0 && upload_Problem_bad_content_type == 1 &&
                 upload_Problem_bad_header == 2 && upload_Problem_bad_disposition == 3 &&
                 upload_Problem_headers_too_large == 4 && upload_Problem_bad_boundary_line == 5 &&
-                upload_Problem_incomplete == 6 && upload_Problem_damaged_first_boundary == 7,
+                upload_Problem_incomplete == 6 && upload_Problem_damaged_first_boundary == 7 &&
+                upload_Problem_body_too_large == 8 && upload_Problem_too_many_parts == 9 &&
+                upload_Problem_file_too_large == 10 && upload_Problem_field_too_large == 11 &&
+                upload_Problem_bad_limit == 12,
               "a problem's number has changed");
 
 static upload_Bytes bytes_of(const char *text) {

@@ -1,0 +1,37 @@
+// The limits that a server may set on an upload.
+
+must not panic
+
+import ./parse/problem { Problem }
+
+// Each limit may be left out. Exactly the limit is allowed, and zero is a real limit.
+pub data Limits {
+  // Every byte counts, even in a skipped part or after the closing boundary.
+  max_body_bytes: Int? = none,
+}
+
+pub type Limit = Int where it >= 0
+
+// A splitter's own copy of limits that were found to be good.
+pub data CheckedLimits { max_body_bytes: Limit? }
+
+pub fn Limits.check(self) -> CheckedLimits {
+  CheckedLimits { max_body_bytes: check_limit(@max_body_bytes) }
+}
+
+fn check_limit(limit: Int?) -> Limit? { Limit.of(try limit) else fail Problem.bad_limit }
+
+// What's left of a limit. That's none if there's no limit, and then nothing is counted.
+pub data Allowance { left: Limit? }
+
+// Returns how much of `wanted` there's room for.
+pub fn Allowance.room_for(self, wanted: Size) -> Size {
+  if @left is some(left) and left < wanted { left } else { wanted }
+}
+
+// Uses up as much of `wanted` as there's room for, and returns that amount.
+pub fn Allowance.spend(edit self, wanted: Size) -> Size {
+  spent = @room_for(wanted)
+  if edit @left is some(left) { left -= spent }
+  spent
+}

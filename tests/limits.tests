@@ -1,0 +1,100 @@
+// Examples of each limit that a server may set. tests/model.tests has generated ones.
+
+import ../limits { Limits }
+import ../upload { Event, Reply, Splitter, default_max_header_bytes }
+
+const content_type = "multipart/form-data; boundary=xyz"
+
+// `F` begins a file, `T` begins a field, `Z` closes the form, and `~` is a line break.
+fn write(body: Str) -> List<u8> {
+  body
+    .replace("F ", `--xyz~Content-Disposition: form-data; name="f"; filename="a.txt"~~`)
+    .replace("T ", `--xyz~Content-Disposition: form-data; name="t"~~`)
+    .replace("Z", "--xyz--~")
+    .replace("~", "\r\n")
+    .into_bytes()
+}
+
+expect write("F ").size == 69 and write("T ").size == 51
+
+fn new_splitter(limits: Limits) -> Splitter {
+  Splitter.with_limits(content_type, default_max_header_bytes, limits)
+}
+
+fn record(edit shown: Text, event: Event, reply: Reply) -> Reply {
+  match event {
+    :part_begin(part) => shown.add("<{part.name.utf8_lossy()}>")
+    :content(bytes) => {
+      expect not bytes.is_empty()
+      shown.add(bytes.utf8_lossy())
+    }
+    :part_end => shown.add("</>")
+  }
+
+  reply
+}
+
+// Shows a body's events, and then its problem if it has one.
+fn show(body: [u8], limits: Limits, chunk_size: Size, reply: Reply) -> Text {
+  var splitter = new_splitter(limits), shown = "", rest = body
+  while not rest.is_empty() {
+    chunk = rest.first_items(chunk_size)
+    progress = splitter.push(chunk, event => record(edit shown, event, reply)) catch problem {
+      // It's too late to skip.
+      splitter.skip_part()
+      expect splitter.push(rest, _ => panic("an event came after a refusal")) fails problem
+      expect splitter.finish() fails problem
+      break
+    }
+
+    rest = rest[progress.used..]
+  }
+
+  splitter.finish() catch problem { shown.add(" {problem.name}") }
+  shown.replace("\r\n", "~")
+}
+
+// The answer has to be the same in chunks of any size, and with a pause at each event.
+fn split(text: Str, limits: Limits) -> Text {
+  body = write(text)
+  whole = show(body, limits, body.size, :proceed)
+  for chunk_size in 1..=body.size {
+    expect show(body, limits, chunk_size, :proceed) == whole
+    expect show(body, limits, chunk_size, :pause) == whole
+  }
+
+  whole
+}
+
+const file_and_field = "F hello!~T ok~Z"
+
+test "a body may be as large as its limit, and no larger, even after the form has closed" {
+  expect split("T hi~Z", Limits { max_body_bytes: 64 }) == "<t>hi</>"
+  expect split("T hi~Z", Limits { max_body_bytes: 63 }) == "<t>hi</> body_too_large"
+  expect split("a~T hi~Zb", Limits { max_body_bytes: 68 }) == "<t>hi</>"
+  expect split("a~T hi~Zb", Limits { max_body_bytes: 67 }) == "<t>hi</> body_too_large"
+  expect split("Z", Limits { max_body_bytes: 0 }) == " body_too_large"
+  expect split("", Limits { max_body_bytes: 0 }) == " incomplete"
+}
+
+test "the byte after the body's limit isn't read" {
+  expect split("T hi~--xyq", Limits { max_body_bytes: 59 }) == "<t>hi body_too_large"
+  expect split("--xyzq~", Limits { max_body_bytes: 5 }) == " body_too_large"
+  expect split("--xyzq~", Limits { max_body_bytes: 6 }) == " damaged_first_boundary"
+}
+
+test "every limit may be as large as an Int" {
+  most = Int.max_value()
+  limits = Limits { max_body_bytes: most }
+  expect split(file_and_field, limits) == "<f>hello!</><t>ok</>"
+}
+
+test "a negative limit is refused at once" {
+  bad = each(-1, Int.min_value())
+  expect new_splitter(Limits { max_body_bytes: bad }) fails :bad_limit
+}
+
+test "a bad Content-Type doesn't hide a bad limit" {
+  expect Splitter.with_limits("text/plain", 100, Limits { max_body_bytes: -1 }) fails :bad_limit
+  expect Splitter.with_limits("text/plain", 100, Limits { max_body_bytes: 0 }) fails :not_form_data
+}
