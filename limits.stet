@@ -8,15 +8,17 @@ import ./parse/problem { Problem }
 pub data Limits {
   // Every byte counts, even in a skipped part or after the closing boundary.
   max_body_bytes: Int? = none,
+  // Every part counts, even an empty or skipped one.
+  max_parts: Int? = none,
 }
 
 pub type Limit = Int where it >= 0
 
 // A splitter's own copy of limits that were found to be good.
-pub data CheckedLimits { max_body_bytes: Limit? }
+pub data CheckedLimits { max_body_bytes: Limit?, max_parts: Limit? }
 
 pub fn Limits.check(self) -> CheckedLimits {
-  CheckedLimits { max_body_bytes: check_limit(@max_body_bytes) }
+  CheckedLimits { max_body_bytes: check_limit(@max_body_bytes), max_parts: check_limit(@max_parts) }
 }
 
 fn check_limit(limit: Int?) -> Limit? { Limit.of(try limit) else fail Problem.bad_limit }

@@ -60,6 +60,7 @@ pub type Splitter {
   opening: Search?,
   max_header_bytes: Size,
   body_allowance: Allowance,
+  parts_allowance: Allowance,
   state: State = :content,
   header_bytes: List<u8> = [],
   // Whether a part has begun, and the server is waiting for the rest of it.
@@ -119,6 +120,7 @@ export fn Splitter.with_limits(
     opening,
     max_header_bytes,
     body_allowance: Allowance { left: checked.max_body_bytes },
+    parts_allowance: Allowance { left: checked.max_parts },
   }
 }
 
@@ -427,6 +429,7 @@ fn Splitter.read_header_line(edit self, input: [u8]) -> Step {
   }
 
   part = headers.read_part(@header_bytes)
+  if @parts_allowance.spend(1) == 0 { fail Problem.too_many_parts }
   @header_bytes.clear()
   @scanner.start_line()
   @state = :content

@@ -21,7 +21,7 @@ fn new_splitter(limits: Limits) -> Splitter {
   Splitter.with_limits(content_type, default_max_header_bytes, limits)
 }
 
-fn record(edit shown: Text, event: Event, reply: Reply) -> Reply {
+fn record(edit shown: Text, event: Event) {
   match event {
     :part_begin(part) => shown.add("<{part.name.utf8_lossy()}>")
     :content(bytes) => {
@@ -30,16 +30,18 @@ fn record(edit shown: Text, event: Event, reply: Reply) -> Reply {
     }
     :part_end => shown.add("</>")
   }
-
-  reply
 }
 
-// Shows a body's events, and then its problem if it has one.
-fn show(body: [u8], limits: Limits, chunk_size: Size, reply: Reply) -> Text {
+// Shows a body's events, and then its problem if it has one. The server answers with `reply`, and
+// skips once it has been shown `skip_at`. If it pauses, it skips in that pause.
+fn show(body: [u8], limits: Limits, chunk_size: Size, reply: Reply, skip_at: Str?) -> Text {
   var splitter = new_splitter(limits), shown = "", rest = body
   while not rest.is_empty() {
     chunk = rest.first_items(chunk_size)
-    progress = splitter.push(chunk, event => record(edit shown, event, reply)) catch problem {
+    progress = splitter.push(chunk, event => {
+      record(edit shown, event)
+      if skip_at == shown and reply is :proceed { :skip } else { reply }
+    }) catch problem {
       // It's too late to skip.
       splitter.skip_part()
       expect splitter.push(rest, _ => panic("an event came after a refusal")) fails problem
@@ -48,6 +50,7 @@ fn show(body: [u8], limits: Limits, chunk_size: Size, reply: Reply) -> Text {
     }
 
     rest = rest[progress.used..]
+    if progress.is_paused and skip_at == shown { splitter.skip_part() }
   }
 
   splitter.finish() catch problem { shown.add(" {problem.name}") }
@@ -55,12 +58,12 @@ fn show(body: [u8], limits: Limits, chunk_size: Size, reply: Reply) -> Text {
 }
 
 // The answer has to be the same in chunks of any size, and with a pause at each event.
-fn split(text: Str, limits: Limits) -> Text {
+fn split(text: Str, limits: Limits, skip_at: Str? = none) -> Text {
   body = write(text)
-  whole = show(body, limits, body.size, :proceed)
+  whole = show(body, limits, body.size, :proceed, skip_at)
   for chunk_size in 1..=body.size {
-    expect show(body, limits, chunk_size, :proceed) == whole
-    expect show(body, limits, chunk_size, :pause) == whole
+    expect show(body, limits, chunk_size, :proceed, skip_at) == whole
+    expect show(body, limits, chunk_size, :pause, skip_at) == whole
   }
 
   whole
@@ -83,15 +86,35 @@ test "the byte after the body's limit isn't read" {
   expect split("--xyzq~", Limits { max_body_bytes: 6 }) == " damaged_first_boundary"
 }
 
+test "the first part too many is refused in place of its beginning" {
+  expect split(file_and_field, Limits { max_parts: 2 }) == "<f>hello!</><t>ok</>"
+  expect split(file_and_field, Limits { max_parts: 1 }) == "<f>hello!</> too_many_parts"
+  expect split("T ~T ~Z", Limits { max_parts: 1 }) == "<t></> too_many_parts"
+  expect split("T ", Limits { max_parts: 0 }) == " too_many_parts"
+  expect split("Z", Limits { max_parts: 0 }) == ""
+}
+
+test "a part only counts once its headers are whole and good" {
+  expect split("T ok~--xyz~", Limits { max_parts: 1 }) == "<t>ok</> incomplete"
+  expect split("T ok~--xyz~junk~~", Limits { max_parts: 1 }) == "<t>ok</> bad_header"
+}
+
+test "a skipped part counts, and so do its bytes in the body" {
+  expect split(file_and_field, Limits { max_parts: 1 }, skip_at: "<f>") == "<f> too_many_parts"
+  expect split("F hello!~Z", Limits { max_body_bytes: 86 }, skip_at: "<f>") == "<f>"
+  expect split("F hello!~Z", Limits { max_body_bytes: 85 }, skip_at: "<f>") == "<f> body_too_large"
+}
+
 test "every limit may be as large as an Int" {
   most = Int.max_value()
-  limits = Limits { max_body_bytes: most }
+  limits = Limits { max_body_bytes: most, max_parts: most }
   expect split(file_and_field, limits) == "<f>hello!</><t>ok</>"
 }
 
 test "a negative limit is refused at once" {
   bad = each(-1, Int.min_value())
   expect new_splitter(Limits { max_body_bytes: bad }) fails :bad_limit
+  expect new_splitter(Limits { max_parts: bad }) fails :bad_limit
 }
 
 test "a bad Content-Type doesn't hide a bad limit" {
