@@ -2,6 +2,7 @@
 
 must not panic
 
+import ./parse/headers { Part }
 import ./parse/problem { Problem }
 
 // Each limit may be left out. Exactly the limit is allowed, and zero is a real limit.
@@ -10,18 +11,36 @@ pub data Limits {
   max_body_bytes: Int? = none,
   // Every part counts, even an empty or skipped one.
   max_parts: Int? = none,
+  // The content of each file, unless it's skipped.
+  max_file_bytes: Int? = none,
+  // The content of each field, unless it's skipped.
+  max_field_bytes: Int? = none,
 }
 
 pub type Limit = Int where it >= 0
 
 // A splitter's own copy of limits that were found to be good.
-pub data CheckedLimits { max_body_bytes: Limit?, max_parts: Limit? }
+pub data CheckedLimits {
+  max_body_bytes: Limit?,
+  max_parts: Limit?,
+  max_file_bytes: Limit?,
+  max_field_bytes: Limit?,
+}
 
 pub fn Limits.check(self) -> CheckedLimits {
-  CheckedLimits { max_body_bytes: check_limit(@max_body_bytes), max_parts: check_limit(@max_parts) }
+  CheckedLimits {
+    max_body_bytes: check_limit(@max_body_bytes),
+    max_parts: check_limit(@max_parts),
+    max_file_bytes: check_limit(@max_file_bytes),
+    max_field_bytes: check_limit(@max_field_bytes),
+  }
 }
 
 fn check_limit(limit: Int?) -> Limit? { Limit.of(try limit) else fail Problem.bad_limit }
+
+pub fn CheckedLimits.max_content_bytes(self, part: Part) -> Limit? {
+  if part.is_file { @max_file_bytes } else { @max_field_bytes }
+}
 
 // What's left of a limit. That's none if there's no limit, and then nothing is counted.
 pub data Allowance { left: Limit? }

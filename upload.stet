@@ -6,7 +6,7 @@ must not panic
 
 part receipt, proofs/opening, proofs/reading
 
-import ./limits { Allowance, Limits }
+import ./limits { Allowance, CheckedLimits, Limits }
 import ./parse/body { Body, first_start }
 import ./parse/boundary { Found, Scanner, is_delimiter, may_be_boundary }
 import ./parse/file_name
@@ -45,7 +45,9 @@ pub data Progress {
 
 // Where the splitter is in the body.
 type State =
-  | content    // Also the text before the first boundary.
+  | content  // Also the text before the first boundary.
+  // Bytes that were held back took a part over its limit, but it may still be skipped.
+  | overflowed
   | padding    // After a boundary, and before its line break.
   | line_feed  // In the middle of that line break.
   | headers
@@ -59,8 +61,12 @@ pub type Splitter {
   // Looks for the boundary in the text that's ignored. It's none once the first boundary is found.
   opening: Search?,
   max_header_bytes: Size,
+  limits: CheckedLimits,
   body_allowance: Allowance,
   parts_allowance: Allowance,
+  // These two are about the latest part to begin.
+  content_allowance: Allowance = Allowance { left: none },
+  is_file: Bool = false,
   state: State = :content,
   header_bytes: List<u8> = [],
   // Whether a part has begun, and the server is waiting for the rest of it.
@@ -121,6 +127,7 @@ export fn Splitter.with_limits(
     max_header_bytes,
     body_allowance: Allowance { left: checked.max_body_bytes },
     parts_allowance: Allowance { left: checked.max_parts },
+    limits: checked,
   }
 }
 
@@ -252,6 +259,7 @@ export fn Splitter.skip_part(edit self) {
     if (old self).is_reading(body) { @is_reading(body) }
   }
 
+  if @state is :overflowed { @state = :content }
   @is_delivering = false
   @receipt = proof_only(@receipt.after_skip())
 }
@@ -278,7 +286,7 @@ export fn Splitter.finish(self) fails Problem {
   proof ends_undamaged(self)
   match @state {
     :closing_line | :epilogue => {}
-    :content | :padding | :line_feed | :headers => fail Problem.incomplete
+    :content | :overflowed | :padding | :line_feed | :headers => fail Problem.incomplete
     :failed(problem) => fail problem
   }
 }
@@ -340,6 +348,7 @@ fn Splitter.step(edit self, input: [u8]) -> Step {
 
   match @state {
     :content => @read_content(input)
+    :overflowed => fail @too_large()
     :padding | :closing_line if blank.has(input[0]) => Step { used: input.skip(0, blank) }
     :padding => {
       if input[0] != '\r' { fail Problem.bad_boundary_line }
@@ -378,13 +387,21 @@ fn Splitter.read_content(edit self, input: [u8]) -> Step {
 
   if found is :boundary(_, _) { @opening = none }
   match take found {
-    :content(used) if @is_delivering => Step { used, output: :event(:content(input[..used])) }
+    :content(size) if @is_delivering => {
+      used = @spend_content(size)
+      Step { used, output: :event(:content(input[..used])) }
+    }
     :content(used) => {
       @ignore(input[..used])
       Step { used }
     }
     :released(bytes) if @is_delivering and not bytes.is_empty() => {
-      Step { used: 0, output: :released(bytes) }
+      size = @spend_content(bytes.size)
+      if size == bytes.size { return Step { used: 0, output: :released(bytes) } }
+
+      // Unlike the rest of the input, the rest of these bytes won't be read again.
+      @state = :overflowed
+      Step { used: 0, output: :released(copy bytes[..size]) }
     }
     :released(bytes) => {
       @ignore(bytes)
@@ -398,6 +415,18 @@ fn Splitter.read_content(edit self, input: [u8]) -> Step {
       Step { used }
     }
   }
+}
+
+// Returns how many of the next `size` bytes of content may be delivered. It only fails if that's
+// none of them, so the server gets to reply to the last allowed bytes before any refusal.
+fn Splitter.spend_content(edit self, size: Size) -> Size {
+  spent = @content_allowance.spend(size)
+  if spent == 0 { fail @too_large() }
+  spent
+}
+
+fn Splitter.too_large(self) -> Problem {
+  if @is_file { :file_too_large } else { :field_too_large }
 }
 
 // Drops bytes that nobody is waiting for. Before the first boundary, they mustn't have the boundary
@@ -430,6 +459,8 @@ fn Splitter.read_header_line(edit self, input: [u8]) -> Step {
 
   part = headers.read_part(@header_bytes)
   if @parts_allowance.spend(1) == 0 { fail Problem.too_many_parts }
+  @content_allowance = Allowance { left: @limits.max_content_bytes(part) }
+  @is_file = part.is_file
   @header_bytes.clear()
   @scanner.start_line()
   @state = :content

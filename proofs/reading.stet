@@ -26,7 +26,7 @@ spec fn Splitter.fits(self, body: Body, receipt: Receipt) -> Bool {
       not body.has_damaged_start()
     })
     and match @state {
-      :content => fits_content(@scanner, body, receipt)
+      :content | :overflowed => fits_content(@scanner, body, receipt)
       :padding => not body.is_last(start)
         and body.delimiter_end(start) < at <= body.line_end(start)
         and has_all_content

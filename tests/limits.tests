@@ -105,9 +105,80 @@ test "a skipped part counts, and so do its bytes in the body" {
   expect split("F hello!~Z", Limits { max_body_bytes: 85 }, skip_at: "<f>") == "<f> body_too_large"
 }
 
+const five_per_file = Limits { max_file_bytes: 5 }
+
+test "a part that's too large delivers as much as its limit allows, and never ends" {
+  expect split("F hello~F hello~Z", five_per_file) == "<f>hello</><f>hello</>"
+  expect split("T hello!~Z", five_per_file) == "<t>hello!</>"
+  expect split("F hello!~Z", five_per_file) == "<f>hello file_too_large"
+  expect split(file_and_field, Limits { max_field_bytes: 2 }) == "<f>hello!</><t>ok</>"
+  expect split(file_and_field, Limits { max_field_bytes: 1 }) == "<f>hello!</><t>o field_too_large"
+}
+
+test "a content limit of zero allows only an empty part" {
+  expect split("F ~F Z", Limits { max_file_bytes: 0 }) == "<f></><f></>"
+  expect split("F ~Z", Limits { max_file_bytes: 0 }) == "<f></>"
+  expect split("F x~Z", Limits { max_file_bytes: 0 }) == "<f> file_too_large"
+}
+
+test "bytes that might be a boundary count only once they prove to be content" {
+  expect split("F abc~--xyq~Z", five_per_file) == "<f>abc~ file_too_large"
+  expect split("F abc~-~Z", five_per_file) == "<f>abc~ file_too_large"
+  expect split("F abc~~Z", five_per_file) == "<f>abc~</>"
+  expect split("F hello~--xy", five_per_file) == "<f>hello incomplete"
+}
+
+test "a part that's too large is refused by the push that makes it certain" {
+  body = write(each("F hello!", "F abc~--xyq", "F abc~-\r", "F hello\r\r"))
+  var splitter = new_splitter(five_per_file)
+  for chunk in body[..body.size - 1].chunks(each(1, 1000)) {
+    _ = splitter.push(chunk, _ => :proceed)
+  }
+
+  expect splitter.push(body.last_items(1), _ => :proceed) fails :file_too_large
+}
+
+test "a pause at the last allowed bytes is reported, and the refusal waits for the rest" {
+  (first, second) = each(("F ", "hello!~T ok~Z"), ("F abc~-", "~T ok~Z"))
+  var splitter = new_splitter(five_per_file)
+  _ = splitter.push(write(first), _ => :proceed)
+  chunk = write(second)
+  progress = splitter.push(chunk, _ => :pause)
+  expect progress.is_paused
+  expect splitter.push([], _ => panic("an event came")).used == 0
+  expect splitter.push(chunk[progress.used..], _ => panic("an event came")) fails :file_too_large
+}
+
+test "a skip at the last allowed bytes, or in their pause, drops just that part" {
+  expect split(file_and_field, five_per_file, skip_at: "<f>hello") == "<f>hello<t>ok</>"
+  body = each("F abc~--xyq~T ok~Z", "F abc~-~T ok~Z")
+  expect split(body, five_per_file, skip_at: "<f>abc\r\n") == "<f>abc~<t>ok</>"
+}
+
+test "the parts after a skipped one still have their limits" {
+  shown = split("F hello!~F goodbye~Z", five_per_file, skip_at: "<f>hello")
+  expect shown == "<f>hello<f>goodb file_too_large"
+}
+
+test "a part is only too large if the bytes within the body's limit show it" {
+  (max_body_bytes, shown) = each(
+    (72, "<f>hel body_too_large"),
+    (74, "<f>hello body_too_large"),
+    (75, "<f>hello file_too_large"),
+  )
+
+  expect split("F hello!~Z", Limits { ..five_per_file, max_body_bytes }) == shown
+}
+
 test "every limit may be as large as an Int" {
   most = Int.max_value()
-  limits = Limits { max_body_bytes: most, max_parts: most }
+  limits = Limits {
+    max_body_bytes: most,
+    max_parts: most,
+    max_file_bytes: most,
+    max_field_bytes: most,
+  }
+
   expect split(file_and_field, limits) == "<f>hello!</><t>ok</>"
 }
 
@@ -115,6 +186,8 @@ test "a negative limit is refused at once" {
   bad = each(-1, Int.min_value())
   expect new_splitter(Limits { max_body_bytes: bad }) fails :bad_limit
   expect new_splitter(Limits { max_parts: bad }) fails :bad_limit
+  expect new_splitter(Limits { max_file_bytes: bad }) fails :bad_limit
+  expect new_splitter(Limits { max_field_bytes: bad }) fails :bad_limit
 }
 
 test "a bad Content-Type doesn't hide a bad limit" {
