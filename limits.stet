@@ -15,7 +15,12 @@ pub data Limits {
   max_file_bytes: Int? = none,
   // The content of each field, unless it's skipped.
   max_field_bytes: Int? = none,
+  // No name may be listed twice.
+  named: [NamedLimit] = [],
 }
+
+// Replaces the file or field limit, for each part whose `name` is exactly these bytes.
+pub data NamedLimit { name: [u8], max_bytes: Int }
 
 pub type Limit = Int where it >= 0
 
@@ -25,20 +30,29 @@ pub data CheckedLimits {
   max_parts: Limit?,
   max_file_bytes: Limit?,
   max_field_bytes: Limit?,
+  named: Map<List<u8>, Limit>,
 }
 
 pub fn Limits.check(self) -> CheckedLimits {
+  var named = Map<List<u8>, Limit>()
+  for entry in @named {
+    if named.has(entry.name) { fail Problem.bad_limit }
+    named[entry.name] = Limit.of(entry.max_bytes) else fail Problem.bad_limit
+  }
+
   CheckedLimits {
     max_body_bytes: check_limit(@max_body_bytes),
     max_parts: check_limit(@max_parts),
     max_file_bytes: check_limit(@max_file_bytes),
     max_field_bytes: check_limit(@max_field_bytes),
+    named,
   }
 }
 
 fn check_limit(limit: Int?) -> Limit? { Limit.of(try limit) else fail Problem.bad_limit }
 
 pub fn CheckedLimits.max_content_bytes(self, part: Part) -> Limit? {
+  if @named.get(part.name) is some(limit) { return limit }
   if part.is_file { @max_file_bytes } else { @max_field_bytes }
 }
 

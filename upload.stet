@@ -111,7 +111,7 @@ export fn Splitter.new(
 }
 
 // The same as `new`, for a server that limits uploads. It fails with `bad_limit` if a limit is
-// negative.
+// negative or a name is listed twice. The splitter keeps its own copy of the list and its names.
 export fn Splitter.with_limits(
   content_type: [u8],
   max_header_bytes: Size,

@@ -1,6 +1,6 @@
 // Examples of each limit that a server may set. tests/model.tests has generated ones.
 
-import ../limits { Limits }
+import ../limits { Limits, NamedLimit }
 import ../upload { Event, Reply, Splitter, default_max_header_bytes }
 
 const content_type = "multipart/form-data; boundary=xyz"
@@ -170,13 +170,44 @@ test "a part is only too large if the bytes within the body's limit show it" {
   expect split("F hello!~Z", Limits { ..five_per_file, max_body_bytes }) == shown
 }
 
+fn limit_for(name: [u8], max_bytes: Int) -> NamedLimit { NamedLimit { name, max_bytes } }
+
+test "a name's limit replaces a smaller one, for each part that has the name" {
+  named = [limit_for("f", 5)]
+  limits = Limits { max_file_bytes: 2, max_field_bytes: 1, named }
+  expect split("F hello~F hello~T x~Z", limits) == "<f>hello</><f>hello</><t>x</>"
+  expect split("F hello~T xy~Z", limits) == "<f>hello</><t>x field_too_large"
+}
+
+test "a name's limit replaces a larger one, and the problem says what the part is" {
+  named = [limit_for("t", 2), limit_for("f", 2)]
+  limits = Limits { max_file_bytes: 9, max_field_bytes: 9, named }
+  expect split("T abc~Z", limits) == "<t>ab field_too_large"
+  expect split("F abc~Z", limits) == "<f>ab file_too_large"
+}
+
+test "a name has to be exactly what the callback is given" {
+  named = [limit_for("T", 0), limit_for("t ", 0), limit_for("", 1), limit_for(`a"b`, 2)]
+  head = "--xyz~Content-Disposition: form-data; name="
+  expect split("T abc~Z", Limits { named }) == "<t>abc</>"
+  expect split(head + `""~~abc~Z`, Limits { named }) == "<>a field_too_large"
+  expect split(head + `"a\"b"~~abc~Z`, Limits { named }) == `<a"b>ab field_too_large`
+}
+
+test "a name that's listed twice is refused at once" {
+  named = [limit_for("f", 1), limit_for("t", 1), limit_for("f", each(1, 2))]
+  expect new_splitter(Limits { named }) fails :bad_limit
+}
+
 test "every limit may be as large as an Int" {
   most = Int.max_value()
+  named = [limit_for(each("f", "other"), most)]
   limits = Limits {
     max_body_bytes: most,
     max_parts: most,
     max_file_bytes: most,
     max_field_bytes: most,
+    named,
   }
 
   expect split(file_and_field, limits) == "<f>hello!</><t>ok</>"
@@ -188,6 +219,7 @@ test "a negative limit is refused at once" {
   expect new_splitter(Limits { max_parts: bad }) fails :bad_limit
   expect new_splitter(Limits { max_file_bytes: bad }) fails :bad_limit
   expect new_splitter(Limits { max_field_bytes: bad }) fails :bad_limit
+  expect new_splitter(Limits { named: [limit_for("f", bad)] }) fails :bad_limit
 }
 
 test "a bad Content-Type doesn't hide a bad limit" {

@@ -176,6 +176,56 @@ static void test_a_refused_body(void) {
   upload_drop_Splitter(&connection.splitter);
 }
 
+static upload_SplitterOrProblem with_limits(upload_Limits limits) {
+  return upload_Splitter_with_limits(bytes_of("multipart/form-data; boundary=xyz"), 200, &limits);
+}
+
+static void test_the_range_of_each_limit(void) {
+  int64_t values[] = {INT64_MIN, -1, (INT64_C(1) << 56) + 1, INT64_MAX};
+  for (int i = 0; i < 4; i++) {
+    upload_IntOrNone limit = {true, values[i]};
+    upload_NamedLimit named = {bytes_of("a"), values[i]};
+    upload_Limits kinds[] = {
+      {.max_body_bytes = limit}, {.max_parts = limit}, {.max_file_bytes = limit},
+      {.max_field_bytes = limit}, {.named = {&named, 1}}};
+    for (int j = 0; j < 5; j++) {
+      upload_SplitterOrProblem made = with_limits(kinds[j]);
+      if (values[i] < 0) {
+        assert(made.kind == upload_SplitterOrProblem_failed);
+        assert(made.failed == upload_Problem_bad_limit);
+        continue;
+      }
+
+      assert(made.kind == upload_SplitterOrProblem_ok);
+      Connection connection = {.splitter = made.ok};
+      push_next(&connection, body_size);
+      assert(upload_Splitter_finish(&connection.splitter).kind == upload_NothingOrProblem_ok);
+      assert(!strcmp(connection.shown, expected));
+      upload_drop_Splitter(&connection.splitter);
+    }
+  }
+}
+
+static void test_the_splitter_keeps_its_own_copy_of_the_names(void) {
+  char *name = strdup("c");
+  upload_NamedLimit *named = calloc(2, sizeof *named);  // The second name is NULL, so it's empty.
+  named[0] = (upload_NamedLimit){bytes_of(name), 2};
+  upload_SplitterOrProblem made = with_limits((upload_Limits){.named = {named, 2}});
+  assert(made.kind == upload_SplitterOrProblem_ok);
+  explicit_bzero(name, 1);
+  explicit_bzero(named, sizeof *named);
+  free(name);
+  free(named);
+
+  Connection connection = {.splitter = made.ok};
+  upload_ProgressOrProblem pushed =
+    upload_Splitter_push(&connection.splitter, bytes_of(body), on_event, &connection);
+  assert(pushed.kind == upload_ProgressOrProblem_failed);
+  assert(pushed.failed == upload_Problem_file_too_large);
+  assert(!strcmp(connection.shown, "<a>one\r\n--xy</><skipped><c e.txt text/plain>th"));
+  upload_drop_Splitter(&connection.splitter);
+}
+
 int main(void) {
   test_connections_on_several_threads();
   test_a_connection_that_drops_anywhere();
@@ -183,5 +233,7 @@ int main(void) {
   test_null_for_empty_bytes();
   test_the_range_of_max_header_bytes();
   test_a_refused_body();
+  test_the_range_of_each_limit();
+  test_the_splitter_keeps_its_own_copy_of_the_names();
   puts("test_library: passed");
 }
