@@ -30,14 +30,22 @@ pub data CheckedLimits {
   max_parts: Limit?,
   max_file_bytes: Limit?,
   max_field_bytes: Limit?,
-  named: Map<List<u8>, Limit>,
+  // It's in order of name. With a Map, every server would have to supply a random seed.
+  named: List<CheckedName>,
 }
 
+pub data CheckedName { name: List<u8>, max_bytes: Limit }
+
 pub fn Limits.check(self) -> CheckedLimits {
-  var named = Map<List<u8>, Limit>()
+  var named = List<CheckedName>()
   for entry in @named {
-    if named.has(entry.name) { fail Problem.bad_limit }
-    named[entry.name] = Limit.of(entry.max_bytes) else fail Problem.bad_limit
+    max_bytes = Limit.of(entry.max_bytes) else fail Problem.bad_limit
+    named.push(CheckedName { name: entry.name, max_bytes })
+  }
+
+  named.sort_with((a, b) => a.name < b.name)
+  for at in 1..named.size {
+    if named[at - 1].name == named[at].name { fail Problem.bad_limit }
   }
 
   CheckedLimits {
@@ -52,7 +60,8 @@ pub fn Limits.check(self) -> CheckedLimits {
 fn check_limit(limit: Int?) -> Limit? { Limit.of(try limit) else fail Problem.bad_limit }
 
 pub fn CheckedLimits.max_content_bytes(self, part: Part) -> Limit? {
-  if @named.get(part.name) is some(limit) { return limit }
+  at = @named.partition_point(entry => entry.name < part.name)
+  if @named.get(at) is some(entry) and entry.name == part.name { return entry.max_bytes }
   if part.is_file { @max_file_bytes } else { @max_field_bytes }
 }
 
