@@ -152,8 +152,9 @@ fn content_size(delimiter: [u8], input: [u8]) -> Size {
   claim result <= input.size and may_be_boundary(delimiter, input[result..])
   claim every at in 0..result { not may_be_boundary(delimiter, input[at..]) }
 
+  // Testing the size first saves a call for each tiny chunk.
   var searched = 0
-  while input[searched..].find_bytes(delimiter) is some(offset) {
+  while input.size >= delimiter.size and input[searched..].find_bytes(delimiter) is some(offset) {
     invariant every before in 0..searched { not may_be_boundary(delimiter, input[before..]) }
 
     at = searched + offset
