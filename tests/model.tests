@@ -1,6 +1,7 @@
 // Sends generated forms through the splitter. What arrives is compared with what was sent, and with
 // a plain version that reads a whole body at once, a line at a time.
 
+import ../limits { Limits, NamedLimit }
 import ../parse/headers { Part }
 import ../upload { Splitter, default_max_header_bytes }
 
@@ -14,12 +15,12 @@ data ModelPart {
 // `ending` is "complete", or the name of a problem.
 data Outcome { parts: List<ModelPart>, ending: Text }
 
-// A part that's skipped or cut off never ends, and what came of it is the start of its content.
+// A part that's skipped never ends, and what came of it is the start of its content.
 fn expect_agrees(got: Outcome, wanted: Outcome) {
   expect got.ending == wanted.ending and got.parts.size == wanted.parts.size
   for index, part in got.parts {
     whole = wanted.parts[index]
-    if part.is_skipped or not whole.has_ended {
+    if part.is_skipped {
       expect part.head == whole.head and not part.has_ended
       expect whole.content.starts_with(part.content)
     } else {
@@ -52,7 +53,13 @@ fn plain_split(body: [u8], boundary: Str, limit: Size = default_max_header_bytes
     }
 
     if edit parts.last() is some(part) {
-      if kind is :content | :unsettled { content.push(line) }
+      // The end of the body isn't content if it might be the start of a boundary.
+      if kind is :content and has_line_break {
+        content.push(line)
+      } else if kind is :content and not "--{boundary}".bytes.starts_with(line) {
+        content.push(line.strip_suffix("\r") else line)
+      }
+
       part.content = content.join("\r\n")
       part.has_ended = kind is :boundary | :closing | :bad_closing
     }
@@ -220,8 +227,9 @@ fn Server.split(
   body: [u8],
   boundary: Str,
   limit: Size = default_max_header_bytes,
+  limits: Limits = Limits {},
 ) -> Outcome {
-  var splitter = Splitter.new("multipart/form-data; boundary={boundary}", limit)
+  var splitter = Splitter.with_limits("multipart/form-data; boundary={boundary}", limit, limits)
   var parts = List<ModelPart>(), rest = body, pushes = 0, events = 0, content_events = 0
   while not rest.is_empty() {
     size = @chunk_sizes.get(pushes % (@chunk_sizes.size + 1))
@@ -426,4 +434,97 @@ test "all content has been delivered by the end of a push, unless it might be a 
 
   outcome = Server { ..server, skips: [] }.split(body, boundary.text)
   expect outcome.parts[0].content == content[..certain]
+}
+
+// The plain version of the limits. It reads the allowed bytes as if there were none, and then looks
+// for the first part that breaks one.
+fn plain_split_within(body: [u8], boundary: Str, limits: Limits, skipped: [Bool]) -> Outcome {
+  size = min(body.size, limits.max_body_bytes else body.size)
+  unlimited = plain_split(body[..size], boundary)
+  var parts = List<ModelPart>()
+  for index, part in unlimited.parts {
+    if limits.max_parts == index { return Outcome { parts, ending: "too_many_parts" } }
+
+    head = part.head
+    usual = if head.is_file { limits.max_file_bytes } else { limits.max_field_bytes }
+    limit = limits.named.first_where(entry => entry.name == head.name)?.max_bytes else usual
+    if skipped.get(index) != true and limit is some(most) and part.content.size > most {
+      parts.push(ModelPart { head, content: part.content[..most] })
+      return Outcome { parts, ending: "{if head.is_file { "file" } else { "field" }}_too_large" }
+    }
+
+    parts.push(part)
+  }
+
+  is_too_large = size < body.size and unlimited.ending is "complete" | "incomplete"
+  Outcome { parts, ending: if is_too_large { "body_too_large" } else { unlimited.ending } }
+}
+
+// Returns how the body ended.
+fn Server.expect_keeps_limits(self, body: [u8], boundary: Str, limits: Limits) -> Text {
+  outcome = @split(body, boundary, limits: limits)
+  skipped = outcome.parts.map(part => part.is_skipped)
+  expect_agrees(outcome, plain_split_within(body, boundary, limits, skipped))
+  outcome.ending
+}
+
+// `cut` says how much of the body is over its limit, and `named` has an item for each part.
+data DrawnLimits { cut: u16?, parts: u8?, file: u8?, field: u8?, named: List<u8?> }
+
+test "any limits are kept as the plain version keeps them" (
+  form: Form,
+  damage: Damage?,
+  drawn: DrawnLimits,
+  server: Server,
+) {
+  body = if damage is some(change) { change.apply(form.write()) } else { form.write() }
+  names = List.filled_by(drawn.named.size, index => "n{index}")
+  var named = List<NamedLimit>()
+  for index, limit in reverse drawn.named {
+    if limit is some(max_bytes) {
+      named.push(NamedLimit { name: names[index].bytes, max_bytes })
+    }
+  }
+
+  limits = Limits {
+    max_body_bytes: drawn.cut.map(cut => body.size - Int(cut) % (body.size + 1)),
+    max_parts: drawn.parts.map(n => Int(n)),
+    max_file_bytes: drawn.file.map(n => Int(n)),
+    max_field_bytes: drawn.field.map(n => Int(n)),
+    named,
+  }
+
+  _ = server.expect_keeps_limits(body, form.boundary.text, limits)
+}
+
+// Drawn limits seldom meet at one byte, so this tries every pair in one small form.
+test "every body limit and content limit together are kept as the plain version keeps them" {
+  file = "--b\r\n{Head.file.write(0)}--bq\r\n--b\r\r\n"
+  body = "hi\r\n{file}--b \r\n{Head.field.write(1)}one\r\n--b-two\r\r\n--b--\r\nbye"
+  skip: Skip? = each(none, :by_reply(1), :in_pause(1))
+  pauses = List.filled(each(0, 100), true)
+  server = Server { chunk_sizes: [], last_chunk: each(:byte, :whole), pauses, skips: [skip] }
+  max_parts = each(1, 2)
+  for max_body_bytes in 0..=body.size {
+    for most in 0..=13 {
+      limits = Limits { max_body_bytes, max_parts, max_file_bytes: most, max_field_bytes: most }
+      _ = server.expect_keeps_limits(body, "b", limits)
+    }
+  }
+}
+
+test "a form that only just fits its limits arrives as it would with none" (
+  form: Form,
+  server: Server,
+) {
+  (body, boundary) = (form.write(), form.boundary.text)
+  largest = form.parts.map(part => write_content(part.pieces, boundary).size).max()
+  limits = Limits {
+    max_body_bytes: body.size,
+    max_parts: form.parts.size,
+    max_file_bytes: largest,
+    max_field_bytes: largest,
+  }
+
+  expect server.split(body, boundary, limits: limits) == server.split(body, boundary)
 }
