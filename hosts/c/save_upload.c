@@ -1,7 +1,7 @@
 // A small caller, which stands in for a web server. It reads a form's body from standard input,
 // prints the fields, and saves the files in a folder.
 //
-//     save_upload FOLDER CONTENT_TYPE < body
+//     save_upload [LIMIT]... FOLDER CONTENT_TYPE < body
 //
 // A `part_end` is only final once the form is accepted. Until then, a file is kept as two working
 // files: one has its content, and the other the name that it will get. The names are on disk so
@@ -216,26 +216,70 @@ static void save_file(Request *request, size_t index) {
   free(name);
 }
 
+// Accepts only decimal digits, up to INT64_MAX.
+static bool read_number(const char *text, int64_t *number) {
+  if (!*text || text[strspn(text, "0123456789")]) return false;
+  errno = 0;
+  *number = strtoll(text, NULL, 10);
+  return errno == 0;
+}
+
+// Adds one option to `limits`, whose list is `named`. Returns false if the option is bad. The
+// library finds a name that's listed twice.
+static bool read_option(const char *option, const char *value, upload_Limits *limits,
+                        upload_NamedLimit *named) {
+  if (!strcmp(option, "--max-named")) {
+    const char *equals = strrchr(value, '=');
+    if (!equals) return false;
+    upload_NamedLimit *entry = &named[limits->named.size++];
+    entry->name = (upload_Bytes){(const uint8_t *)value, (size_t)(equals - value)};
+    return read_number(equals + 1, &entry->max_bytes);
+  }
+
+  upload_IntOrNone *limit = NULL;
+  if (!strcmp(option, "--max-body")) limit = &limits->max_body_bytes;
+  if (!strcmp(option, "--max-parts")) limit = &limits->max_parts;
+  if (!strcmp(option, "--max-file")) limit = &limits->max_file_bytes;
+  if (!strcmp(option, "--max-field")) limit = &limits->max_field_bytes;
+  if (!limit || limit->is_some) return false;
+  limit->is_some = true;
+  return read_number(value, &limit->value);
+}
+
+static const char usage[] =
+  "usage: save_upload [--max-body N] [--max-parts N] [--max-file N] [--max-field N]\n"
+  "                   [--max-named NAME=N]... FOLDER CONTENT_TYPE < body\n"
+  "N is decimal digits, up to 2^63 - 1. No limit may be given twice.\n";
+
 int main(int argc, char **argv) {
-  if (argc != 3) {
-    fputs("usage: save_upload FOLDER CONTENT_TYPE < body\n", stderr);
+  upload_NamedLimit *named = calloc((size_t)argc, sizeof *named);
+  if (!named) abort();
+  upload_Limits limits = {.named = {named, 0}};
+  int at = 1;
+  while (argc - at > 2 && read_option(argv[at], argv[at + 1], &limits, named)) at += 2;
+  if (argc - at != 2) {
+    fputs(usage, stderr);
+    free(named);
     return 2;
   }
 
-  Request request = {.folder = open(argv[1], O_RDONLY | O_DIRECTORY)};
+  const char *folder = argv[at], *type = argv[at + 1];
+  Request request = {.folder = open(folder, O_RDONLY | O_DIRECTORY)};
   if (request.folder < 0) {
-    report_errno(&request, argv[1]);
+    report_errno(&request, folder);
+    free(named);
     return 2;
   }
 
   if (getentropy(&request.id, sizeof request.id) != 0) abort();
 
-  upload_Bytes content_type = {(const uint8_t *)argv[2], strlen(argv[2])};
+  upload_Bytes content_type = {(const uint8_t *)type, strlen(type)};
   upload_SplitterOrProblem made =
-    upload_Splitter_new(content_type, upload_default_max_header_bytes);
+    upload_Splitter_with_limits(content_type, upload_default_max_header_bytes, &limits);
+  free(named);
   if (made.kind == upload_SplitterOrProblem_failed) {
     report(&request, made.failed);
-    return 1;
+    return made.failed == upload_Problem_bad_limit ? 2 : 1;
   }
 
   bool is_accepted = read_body(&made.ok, &request);

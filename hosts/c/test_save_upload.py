@@ -6,6 +6,7 @@ import pathlib
 import random
 import re
 import resource
+import shlex
 import signal
 import subprocess
 import tempfile
@@ -26,6 +27,7 @@ def file(name, content):
 
 
 TWO_FILES = file(b"a.txt", b"one") + file(b"b.txt", b"two")
+FILE_AND_FIELD = file(b"a.txt", b"hello!") + part(b'name="t"', b"ok") + CLOSING
 
 
 def limit_file_size(size):
@@ -41,8 +43,8 @@ class SaveUpload(unittest.TestCase):
         self.folder = self.top / "uploads"
         self.folder.mkdir()
 
-    def save(self, body, content_type=CONTENT_TYPE, **options):
-        command = [os.environ["SAVE_UPLOAD"], self.folder, content_type]
+    def save(self, body, content_type=CONTENT_TYPE, limits="", **options):
+        command = [os.environ["SAVE_UPLOAD"], *shlex.split(limits), self.folder, content_type]
         done = subprocess.run(command, input=body, capture_output=True, timeout=60, **options)
         return done.returncode, done.stdout.decode(), done.stderr.decode()
 
@@ -219,3 +221,62 @@ class SaveUpload(unittest.TestCase):
         self.assertEqual(self.save(b"", "text/plain"), (1, "", message))
         message = "save_upload: a part's headers are larger than max_header_bytes\n"
         self.assertEqual(self.save(file(b"a" * 20_000, b"") + CLOSING), (1, "", message))
+
+    def test_a_form_within_its_limits_is_saved(self):
+        most = 2**63 - 1
+        for limits in [
+            "--max-file 2 --max-named f=6 --max-named a=b=1",
+            f"--max-field 2 --max-parts 2 --max-file 6 --max-body 00{len(FILE_AND_FIELD)}",
+            f"--max-body {most} --max-parts {most} --max-file {most} --max-field {most}",
+            f"--max-named =0 --max-named f={most} --max-file 0",
+        ]:
+            with self.subTest(limits=limits):
+                done = self.save(FILE_AND_FIELD, limits=limits)
+                self.assertEqual(done, (0, "t = ok\nsaved 1-a.txt\n", ""))
+                self.assertEqual(self.files(), {"1-a.txt": b"hello!"})
+                (self.folder / "1-a.txt").unlink()
+
+    def test_nothing_is_kept_of_a_form_over_a_limit(self):
+        for limits, printed, message in [
+            (f"--max-body {len(FILE_AND_FIELD) - 1}", "t = ok\n", "the body is too large"),
+            ("--max-parts 1", "", "the form has too many parts"),
+            ("--max-file 5", "", "a file is too large"),
+            ("--max-field 1", "t = o", "a field is too large"),
+            ("--max-named f=0", "", "a file is too large"),
+        ]:
+            with self.subTest(limits=limits):
+                done = self.save(FILE_AND_FIELD, limits=limits)
+                self.assertEqual(done, (1, printed, f"save_upload: {message}\n"))
+                self.assertEqual(self.files(), {})
+
+    def test_a_named_limit_is_split_at_the_last_equals_sign(self):
+        done = self.save(part(b'name="a=b"', b"ok") + CLOSING, limits="--max-named a=b=1")
+        self.assertEqual(done, (1, "a=b = o", "save_upload: a field is too large\n"))
+
+    def test_a_file_is_too_large_after_a_pause_at_its_limit(self):
+        body = file(b"big", b"x" * ((8 << 20) + 1)) + CLOSING
+        done = self.save(body, limits=f"--max-file {8 << 20}")
+        self.assertEqual(done, (1, "", "save_upload: a file is too large\n"))
+        self.assertEqual(self.files(), {})
+
+    def test_bad_limits(self):
+        for limits in [
+            "--max-file -1",
+            "--max-file +1",
+            "--max-file ' 1'",
+            "--max-file ''",
+            "--max-file 5k",
+            "--max-file",
+            "--max-file=1",
+            "--max-files 1",
+            "--max-body 9223372036854775808",
+            "--max-named f",
+            "--max-named f=",
+            "--max-named f=-1",
+            "--max-parts 1 --max-parts 2",
+            "--max-named f=1 --max-named f=2",
+        ]:
+            for content_type in [CONTENT_TYPE, "text/plain"]:
+                with self.subTest(limits=limits, content_type=content_type):
+                    self.assertEqual(self.save(FILE_AND_FIELD, content_type, limits)[:2], (2, ""))
+                    self.assertEqual(self.files(), {})
