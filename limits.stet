@@ -22,30 +22,109 @@ pub data Limits {
 // Replaces the file or field limit, for each part whose `name` is exactly these bytes.
 pub data NamedLimit { name: [u8], max_bytes: Int }
 
+pub spec fn Limits.are_good(self) -> Bool {
+  opaque
+
+  [@max_body_bytes, @max_parts, @max_file_bytes, @max_field_bytes].all(limit => (limit else 0) >= 0)
+    and every at, entry in @named {
+      entry.max_bytes >= 0 and every before in 0..at { @named[before].name != entry.name }
+    }
+}
+
+// The most content that a part may have.
+pub spec fn Limits.for_part(self, part: Part) -> Int? {
+  opaque
+
+  if @named.find_where(entry => entry.name == part.name) is some(at) { return @named[at].max_bytes }
+  if part.is_file { @max_file_bytes } else { @max_field_bytes }
+}
+
 pub type Limit = Int where it >= 0
 
 // A splitter's own copy of limits that were found to be good.
-pub data CheckedLimits {
-  max_body_bytes: Limit?,
-  max_parts: Limit?,
+pub type CheckedLimits {
+  pub readonly max_body_bytes: Limit?,
+  pub readonly max_parts: Limit?,
   max_file_bytes: Limit?,
   max_field_bytes: Limit?,
   // It's in order of name. With a Map, every server would have to supply a random seed.
   named: List<CheckedName>,
 }
+  claim is_in_order(@named)
 
-pub data CheckedName { name: List<u8>, max_bytes: Limit }
+type CheckedName { name: List<u8>, max_bytes: Limit }
+
+spec fn CheckedName.is_copy_of(self, entry: NamedLimit) -> Bool {
+  @name == entry.name and @max_bytes == entry.max_bytes
+}
+
+spec fn are_distinct(named: [CheckedName]) -> Bool {
+  every at in 0..named.size {
+    every before in 0..at { named[before].name != named[at].name }
+  }
+}
+
+spec fn is_in_order(named: [CheckedName]) -> Bool {
+  opaque
+
+  every at in 0..named.size {
+    every before in 0..at { named[before].name < named[at].name }
+  }
+}
+
+pub spec fn CheckedLimits.for_part(self, part: Part) -> Int? {
+  opaque
+
+  if @named.find_where(entry => entry.name == part.name) is some(at) { return @named[at].max_bytes }
+  if part.is_file { @max_file_bytes } else { @max_field_bytes }
+}
+
+pub spec fn CheckedLimits.is_copy_of(self, limits: Limits) -> Bool {
+  @max_body_bytes == limits.max_body_bytes
+    and @max_parts == limits.max_parts
+    and every part: Part { @for_part(part) == limits.for_part(part) }
+}
 
 pub fn Limits.check(self) -> CheckedLimits {
+  claim if @are_good() { succeeds } else { fails Problem.bad_limit }
+  claim if succeeds { result.is_copy_of(self) }
+
   var named = List<CheckedName>()
-  for entry in @named {
+  for at, entry in @named {
+    invariant named.size == at and every index in 0..at { named[index].is_copy_of(@named[index]) }
+
     max_bytes = Limit.of(entry.max_bytes) else fail Problem.bad_limit
     named.push(CheckedName { name: entry.name, max_bytes })
   }
 
+  spec listed = named
   named.sort_with((a, b) => a.name < b.name)
+  prove every at in 0..named.size {
+    every before in 0..at { named[before].name <= named[at].name }
+  }
+
+  prove if are_distinct(listed) { are_distinct(named) }
+  prove if are_distinct(named) { are_distinct(listed) }
   for at in 1..named.size {
     if named[at - 1].name == named[at].name { fail Problem.bad_limit }
+  }
+
+  prove is_in_order(named)
+  prove are_distinct(named)
+  prove every at in 0..@named.size {
+    every before in 0..at { @named[before].name != @named[at].name }
+  } by {
+    prove listed[before].name != listed[at].name
+  }
+
+  prove every at in 0..@named.size {
+    any kept in named { kept.is_copy_of(@named[at]) }
+  } by {
+    prove named.has(listed[at])
+  }
+
+  prove every kept in named {
+    any entry in @named { kept.is_copy_of(entry) }
   }
 
   CheckedLimits {
@@ -60,6 +139,8 @@ pub fn Limits.check(self) -> CheckedLimits {
 fn check_limit(limit: Int?) -> Limit? { Limit.of(try limit) else fail Problem.bad_limit }
 
 pub fn CheckedLimits.max_content_bytes(self, part: Part) -> Limit? {
+  claim result == @for_part(part)
+
   at = @named.partition_point(entry => entry.name < part.name)
   if @named.get(at) is some(entry) and entry.name == part.name { return entry.max_bytes }
   if part.is_file { @max_file_bytes } else { @max_field_bytes }
@@ -67,6 +148,10 @@ pub fn CheckedLimits.max_content_bytes(self, part: Part) -> Limit? {
 
 // What's left of a limit. That's none if there's no limit, and then nothing is counted.
 pub data Allowance { left: Limit? }
+
+pub spec fn Allowance.is_rest_of(self, limit: Int?, spent: Int) -> Bool {
+  if @left is some(left) { limit is some(most) and left + spent == most } else { limit is none }
+}
 
 // Returns how much of `wanted` there's room for.
 pub fn Allowance.room_for(self, wanted: Size) -> Size {

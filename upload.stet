@@ -78,11 +78,22 @@ pub type Splitter {
 spec fn Splitter.is_closed(self) -> Bool { @state is :closing_line | :epilogue }
 
 // Whether the splitter's state and its receipt are right for this body, as far as it has read.
-spec fn Splitter.is_reading(self, body: Body) -> Bool { @fits(body, @receipt) }
+// The byte that showed an overflow is still to be used, so the body's limit has room for it.
+spec fn Splitter.is_reading(self, body: Body) -> Bool {
+  @fits(body, @receipt)
+    and @body_allowance.is_rest_of(@limits.max_body_bytes, @receipt.position - first_start)
+    and (@state is not :overflowed or @body_allowance.left != 0)
+}
 
 // The same, and these are the body's next bytes.
 spec fn Splitter.expects(self, body: Body, chunk: [u8]) -> Bool {
   @is_reading(body) and body.has(chunk, @receipt.position)
+}
+
+// As much of the next chunk as is within the body's limit.
+spec fn Splitter.allowed(self, chunk: [u8]) -> [u8] {
+  most = @limits.max_body_bytes else return chunk
+  chunk[..max(0, min(most - (@receipt.position - first_start), chunk.size))]
 }
 
 // Takes the value of the request's Content-Type header. A part's headers are kept in memory until
@@ -94,6 +105,8 @@ export fn Splitter.new(
   claim if succeeds {
     not result.is_closed() and result.max_header_bytes == max_header_bytes
   }
+
+  claim if succeeds { result.limits.is_copy_of(Limits {}) }
 
   // A request is only refused for what's wrong with its Content-Type.
   claim if fails problem { headers.read_boundary(content_type) fails problem }
@@ -117,6 +130,24 @@ export fn Splitter.with_limits(
   max_header_bytes: Size,
   limits: Limits,
 ) -> Splitter fails Problem {
+  claim if succeeds {
+    not result.is_closed()
+      and result.max_header_bytes == max_header_bytes
+      and result.limits.is_copy_of(limits)
+  }
+
+  claim if not limits.are_good() { fails Problem.bad_limit }
+  claim if limits.are_good() and fails problem { headers.read_boundary(content_type) fails problem }
+
+  // It's ready to read any body that has the request's boundary.
+  claim if succeeds {
+    result.receipt == Receipt {}
+      and headers.read_boundary(content_type) returns boundary_text
+      and every sent: List<u8> {
+        result.is_reading(Body.of(sent, boundary_text, max_header_bytes))
+      }
+  }
+
   checked = limits.check()
   var scanner = Scanner.new(headers.read_boundary(content_type))
   scanner.start_line()
@@ -135,35 +166,68 @@ export fn Splitter.with_limits(
 // every later `push` and `finish` fails in the same way.
 export fn Splitter.push(edit self, chunk: [u8], on_event: fn(Event) -> Reply) -> Progress
     fails Problem {
+  // The claims below are for every body that goes on with these bytes, whatever comes after them.
+  // So nothing that the server is given comes from beyond the body's limit.
+  spec allowed = (old self).allowed(chunk)
+
   claim if succeeds {
     result.used <= chunk.size and (result.is_paused or result.used == chunk.size)
   }
 
-  claim @max_header_bytes == old @max_header_bytes
+  claim @max_header_bytes == old @max_header_bytes and identical(@limits, old @limits)
 
   // Whatever the body is, if this is its next chunk, then each event is the one that's due.
   claim before deliver(receipt, event, _) {
     every body: Body {
-      if (old self).expects(body, chunk) { receipt.is_due(body, event) }
+      if (old self).expects(body, allowed) { receipt.is_due(body, event) }
+    }
+  }
+
+  // The server is never given more than it allowed.
+  claim before deliver(receipt, event, _) {
+    every body: Body {
+      if (old self).expects(body, allowed) { receipt.after_event(event).is_within(old @limits) }
     }
   }
 
   claim every body: Body {
-    if (old self).expects(body, chunk) {
-      @is_reading(body) and if fails problem { body.problem() == problem }
+    if (old self).expects(body, allowed) {
+      @is_reading(body)
+        and @receipt.is_within(@limits)
+        and if fails problem { @receipt.may_refuse(body, @limits, problem) }
+    }
+  }
+
+  // A body is only too large if a byte came after its limit, and a skipped part never is.
+  claim every body: Body {
+    if (old self).expects(body, allowed) and old @state is not :failed(_) and fails problem {
+      match problem {
+        :body_too_large => allowed.size < chunk.size
+        :file_too_large | :field_too_large => @receipt.is_open
+        else => true
+      }
+    }
+  }
+
+  // Only a pause puts off the refusal of a part that's too large. The body's limit can't hide it.
+  claim every body: Body {
+    if (old self).expects(body, allowed) and old @state is not :failed(_) and not chunk.is_empty() {
+      if (succeeds and not result.is_paused) or fails Problem.body_too_large {
+        not (@receipt.is_open and @receipt.has_unsent_content(body))
+      }
     }
   }
 
   // When it returns or fails, no event is overdue.
   claim every body: Body {
-    if (old self).expects(body, chunk) { @receipt.is_up_to_date(body) }
+    if (old self).expects(body, allowed) { @receipt.is_up_to_date(body, @limits) }
   }
 
   claim if succeeds { @receipt.position == old @receipt.position + result.used }
 
   // A damaged first boundary is refused as soon as the bytes so far show it.
   claim every body: Body {
-    if (old self).expects(body, chunk) and succeeds and @receipt.position == body.bytes.size {
+    if (old self).expects(body, allowed) and succeeds and @receipt.position == body.bytes.size {
       not body.has_damaged_start()
     }
   } by {
@@ -199,9 +263,16 @@ export fn Splitter.push(edit self, chunk: [u8], on_event: fn(Event) -> Reply) ->
   var used = 0
   while used < input.size {
     invariant Splitter.step.calls.size <= 2 * used + if @scanner.held.is_empty() { 1 } else { 0 }
+    invariant identical(@limits, old @limits)
+    invariant @state is not :failed(_)
+    invariant @body_allowance.is_rest_of(old @body_allowance.left, used)
+    invariant if @state is :overflowed {
+      used < input.size or old @state is :overflowed and used == 0
+    }
+
     invariant @receipt.position == old @receipt.position + used
     invariant every body: Body {
-      if (old self).expects(body, chunk) { @is_reading(body) }
+      if (old self).expects(body, allowed) { @is_reading(body) }
     }
 
     step = @step(input[used..]) catch problem {
@@ -226,6 +297,7 @@ export fn Splitter.push(edit self, chunk: [u8], on_event: fn(Event) -> Reply) ->
   }
 
   if used < chunk.size {
+    proof may_refuse_next_byte(self)
     @state = :failed(:body_too_large)
     fail Problem.body_too_large
   }
@@ -253,7 +325,14 @@ spec fn has_no_directory(event: Event) -> Bool {
 // Does what the reply `skip` does, for a server that decides between pushes, as it may in a pause.
 // It does nothing if no part is being delivered. Don't call it from the callback.
 export fn Splitter.skip_part(edit self) {
-  claim identical(self, Splitter { ..old self, is_delivering: false, receipt: @receipt })
+  claim identical(self, Splitter {
+    ..old self,
+    state: @state,
+    is_delivering: false,
+    receipt: @receipt,
+  })
+
+  claim @state == if old @state is :overflowed { :content } else { old @state }
   claim @receipt == (old @receipt).after_skip()
   claim every body: Body {
     if (old self).is_reading(body) { @is_reading(body) }
@@ -274,7 +353,11 @@ export fn Splitter.finish(self) fails Problem {
   // Once a whole body has been used, this accepts it if it's good, and otherwise says why not.
   claim every body: Body {
     if @is_reading(body) and @receipt.position == body.bytes.size {
-      if fails problem { body.problem() == problem } else { body.problem() is none }
+      if fails problem {
+        @receipt.may_refuse(body, @limits, problem)
+      } else {
+        body.problem() is none
+      }
     }
   }
 
@@ -321,14 +404,21 @@ fn Splitter.step(edit self, input: [u8]) -> Step {
 
   // While a part goes on, each byte that's used is either delivered, in order, or still waiting.
   claim if old (@is_delivering and @state is :content) and @state is :content {
-    succeeds
-      and @is_delivering
-      and (old self).waiting() + input[..result.used] == result.output.bytes() + @waiting()
+    if succeeds {
+      @is_delivering
+        and (old self).waiting() + input[..result.used] == result.output.bytes() + @waiting()
+    } else {
+      (old @content_allowance).left == 0
+    }
   }
 
   // These spare the proof of `push` from reading this function.
   claim @max_header_bytes == old @max_header_bytes and (@state is not :failed(_) or fails)
-  claim if succeeds { result.used <= input.size }
+  claim identical(@limits, old @limits) and @body_allowance == old @body_allowance
+  claim if succeeds {
+    result.used <= input.size and (@state is not :overflowed or result.used == 0)
+  }
+
   claim if succeeds and result.output is :event(event) { has_no_directory(event) }
   claim if @is_closed() and not (old self).is_closed() {
     Scanner.scan returned :boundary(:dashes, _)

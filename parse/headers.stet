@@ -40,6 +40,7 @@ pub fn read_boundary(content_type: [u8]) -> List<u8> {
 // Reads a part's header lines, which are separated by CR LF.
 pub fn read_part(lines: [u8]) -> Part {
   claim if succeeds and result.file_name is some(name) { file_name.is_bare(name) }
+  claim if fails problem { problem is :bad_header | :bad_disposition }
   claim never panics
   claim terminates
 

@@ -6,6 +6,21 @@ part of upload
 // Whether the splitter has read `body` rightly so far, and has given the server what `receipt`
 // says.
 spec fn Splitter.fits(self, body: Body, receipt: Receipt) -> Bool {
+  // `push` changes these two fields between steps. They're set here, so that its proof needn't look
+  // inside `follows` to see that this makes no difference.
+  settled = Splitter {
+    ..self,
+    receipt: proof_only(receipt),
+    body_allowance: Allowance { left: none },
+  }
+
+  @has_counted(receipt) and settled.follows(body)
+}
+
+spec fn Splitter.follows(self, body: Body) -> Bool {
+  opaque
+
+  receipt = @receipt
   start = receipt.start
   at = receipt.position
   has_all_content = not receipt.is_open or receipt.content == body.content(start)
@@ -26,7 +41,10 @@ spec fn Splitter.fits(self, body: Body, receipt: Receipt) -> Bool {
       not body.has_damaged_start()
     })
     and match @state {
-      :content | :overflowed => fits_content(@scanner, body, receipt)
+      :content => fits_content(@scanner, body, receipt)
+      :overflowed => fits_content(@scanner, body, receipt.after_skip())
+        and receipt.is_open
+        and receipt.is_cut_by_limit(body, @limits)
       :padding => not body.is_last(start)
         and body.delimiter_end(start) < at <= body.line_end(start)
         and has_all_content
@@ -42,7 +60,19 @@ spec fn Splitter.fits(self, body: Body, receipt: Receipt) -> Bool {
         and body.delimiter_end(start) + 2 <= at <= body.line_end(start)
         and not receipt.is_open
       :epilogue => body.is_last(start) and body.problem_in(start) is none and not receipt.is_open
-      :failed(problem) => body.problem() == problem and receipt.is_up_to_date(body)
+      :failed(problem) =>
+        receipt.may_refuse(body, @limits, problem) and receipt.is_up_to_date(body, @limits)
+    }
+}
+
+// Whether each allowance that a step spends is its limit, less what the receipt shows.
+spec fn Splitter.has_counted(self, receipt: Receipt) -> Bool {
+  @parts_allowance.is_rest_of(@limits.max_parts, receipt.part_count)
+    and if receipt.part is some(part) {
+      @is_file == part.is_file
+        and @content_allowance.is_rest_of(@limits.for_part(part), receipt.content.size)
+    } else {
+      not receipt.is_open
     }
 }
 
@@ -71,6 +101,23 @@ spec fn Splitter.fits_after(self, body: Body, step: Step) -> Bool {
 
 spec fn Splitter.fits_refusal(self, body: Body, problem: Problem) -> Bool {
   Splitter { ..self, state: :failed(problem) }.fits(body, @receipt)
+    and (@state is :failed(_) or match problem {
+      :body_too_large => false
+      :file_too_large | :field_too_large => @receipt.is_open
+      else => true
+    })
+}
+
+// The byte after the body's limit may be refused, since any earlier problem would have been.
+proof fn may_refuse_next_byte(splitter: Splitter) {
+  require splitter.state is not :failed(_), splitter.body_allowance.left == 0
+  claim every body: Body {
+    if splitter.is_reading(body) {
+      Splitter { ..splitter, state: :failed(:body_too_large) }.is_reading(body)
+    }
+  } by {
+    ends_undamaged(splitter)
+  }
 }
 
 // The scanner only sees some of the body, but what it rules out there is ruled out in the whole.
@@ -130,11 +177,15 @@ proof fn owes_nothing(splitter: Splitter, body: Body, receipt: Receipt) {
   require splitter.fits(body, receipt)
 
   spec start = receipt.start
-  claim receipt.is_up_to_date(body) by {
+  claim if receipt.is_open and splitter.state is not :overflowed | :failed(_) {
+    not receipt.has_unsent_content(body)
+  } by {
     if splitter.state is :padding | :line_feed {
       is_seen_as_boundary(body, body.boundary(start), receipt.position)
     }
   }
+
+  claim receipt.is_up_to_date(body, splitter.limits)
 }
 
 proof fn is_seen_as_boundary(body: Body, at: Int, end: Int) {
