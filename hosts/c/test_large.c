@@ -152,6 +152,60 @@ static void test_no_boundary_makes_opening_text_slow(void) {
   }
 }
 
+static upload_Splitter with_limits(upload_Limits limits) {
+  upload_SplitterOrProblem made = upload_Splitter_with_limits(
+    TEXT("multipart/form-data; boundary=" BOUNDARY), upload_default_max_header_bytes, &limits);
+  assert(made.kind == upload_SplitterOrProblem_ok);
+  return made.ok;
+}
+
+static const char first_field[] = "--" BOUNDARY "\r\n" HEAD "\r\n\r\n";
+
+// Begins a field, and then pushes the block again and again until it's refused with `problem`.
+static Totals run_to_limit(upload_Limits limits, upload_Bytes block, upload_Problem problem) {
+  upload_Splitter splitter = with_limits(limits);
+  Totals totals = {0};
+  upload_ProgressOrProblem pushed =
+    upload_Splitter_push(&splitter, TEXT(first_field), count, &totals);
+  for (int pushes = 0; pushed.kind == upload_ProgressOrProblem_ok; pushes++) {
+    assert(pushes < 1000000);
+    pushed = upload_Splitter_push(&splitter, block, count, &totals);
+  }
+
+  assert(pushed.failed == problem);
+  upload_drop_Splitter(&splitter);
+  return totals;
+}
+
+static void test_limits_beyond_32_bits(upload_Bytes block) {
+  uint64_t most = (UINT64_C(5) << 30) + 1;
+  upload_Limits field = {.max_field_bytes = {true, most}};
+  assert(run_to_limit(field, block, upload_Problem_field_too_large).content_bytes == most);
+  upload_Limits body = {.max_body_bytes = {true, strlen(first_field) + most}};
+  assert(run_to_limit(body, block, upload_Problem_body_too_large).content_bytes == most);
+}
+
+// Lists `size` names, sends small fields until there are too many, and returns the speed.
+static double run_names(size_t size, upload_Bytes field) {
+  char (*names)[24] = malloc(size * sizeof *names);
+  upload_NamedLimit *named = malloc(size * sizeof *named);
+  for (size_t i = 0; i < size; i++) {
+    sprintf(names[i], "%zu", i);
+    named[i] = (upload_NamedLimit){TEXT(names[i]), 0};
+  }
+
+  uint64_t parts = 300000;
+  upload_Limits limits = {.max_parts = {true, parts}, .named = {named, size}};
+  clock_t start = clock();
+  assert(run_to_limit(limits, field, upload_Problem_too_many_parts).parts == parts);
+  free(names);
+  free(named);
+
+  char title[100];
+  sprintf(title, "small fields, with %zu named", size);
+  return print_speed(title, parts * field.size, start);
+}
+
 static long peak_kilobytes(void) {
   struct rusage usage;
   getrusage(RUSAGE_SELF, &usage);
@@ -188,5 +242,9 @@ int main(void) {
   strcat(crowded, "\r\n\r\nv");
   run("headers full of parameters", "b", TEXT(crowded), (Totals){1, 1}, 16, max_chunk_size);
 
+  test_limits_beyond_32_bits(random);
   assert(peak_kilobytes() - kilobytes_before < 4096);
+
+  // A long list takes memory, but it's the server that chooses it.
+  assert(run_names(100000, field) > run_names(1, field) / 5);
 }
