@@ -23,6 +23,10 @@ They don't hinder a later run, and you can delete them when no run is using the 
 file system has to have hard links. Each file is synced to disk before it's named, which took about
 a millisecond for a small one.
 
+Before its folder it takes, in any order, `--max-body N`, `--max-parts N`, `--max-file N`,
+`--max-field N`, and any number of `--max-named NAME=N`, split at the last `=`. N is decimal digits,
+up to 2^63 - 1. They set the limits that are [described below](#set-limits).
+
 ## Call it
 Start from [hosts/c/save_upload.c](hosts/c/save_upload.c), which saves files, skips parts and pauses
 for its disk. The build writes out/upload.h, which documents each type and function.
@@ -30,6 +34,7 @@ for its disk. The build writes out/upload.h, which documents each type and funct
 | Call | When |
 |-|-|
 | `upload_Splitter_new(content_type, max_header_bytes)` | Once for each request. `upload_default_max_header_bytes` is 16 KiB for each part. |
+| `upload_Splitter_with_limits(content_type, max_header_bytes, &limits)` | In place of `new`, to [set limits](#set-limits). |
 | `upload_Splitter_push(&splitter, chunk, on_event, context)` | For each chunk, of any size. |
 | `upload_Splitter_skip_part(&splitter)` | To drop the current part between pushes, as in a pause. |
 | `upload_Splitter_finish(&splitter)` | After the last chunk. It fails with `upload_Problem_incomplete` if there was no closing boundary. |
@@ -49,13 +54,49 @@ What the server has to do:
 - Discard a part that has no `part_end`, and keep the others only if `finish` succeeds.
 - Treat a file name as a suggestion. It has no directory, but it may be very long, already taken,
   or special, as `.htaccess` and Windows' `NUL` are. A file may have content and no usable name.
-- Limit the size of a body and the number of its parts, if it wants to. The library doesn't.
+- Set limits, if it wants any. With `new`, a body may be of any size and have any number of parts.
 - Use a splitter on one thread at a time, and never from its own callback. Splitters share nothing.
 
 Running out of memory aborts the process, unless the call is inside `upload_TRY` (out/upload_rt.h).
 [NOTES.md](NOTES.md) says which bodies are refused, and how names are cleaned.
 
-## Limits
+## Set limits
+```c
+upload_NamedLimit named[] = {
+  {.name = {(const uint8_t *)"avatar", 6}, .max_bytes = 2000000},
+  {.name = {(const uint8_t *)"video", 5}, .max_bytes = 2000000000},
+};
+upload_Limits limits = {
+  .max_body_bytes = {.is_some = true, .value = 3000000000},
+  .max_parts = {.is_some = true, .value = 20},
+  .max_file_bytes = {.is_some = true, .value = 10000000},
+  .max_field_bytes = {.is_some = true, .value = 4096},
+  .named = {named, 2},
+};
+upload_SplitterOrProblem made =
+  upload_Splitter_with_limits(content_type, upload_default_max_header_bytes, &limits);
+```
+Leave out any that you don't want. Exactly the limit is allowed, and it may be from 0 to 2^63 - 1.
+A negative one, or a name that's listed twice, fails at once with `upload_Problem_bad_limit`. The
+splitter keeps its own copy of the list and its names.
+
+| Limit | What counts | `upload_Problem_…` |
+|-|-|-|
+| `max_body_bytes` | Every byte, even in a skipped part or after the closing boundary. | `body_too_large` |
+| `max_parts` | Every part, even an empty or skipped one. | `too_many_parts` |
+| `max_file_bytes` | The content of each file. | `file_too_large` |
+| `max_field_bytes` | The content of each field. | `field_too_large` |
+| `named` | The content of each part whose `name` is exactly those bytes. It replaces the file or field limit, whether it's larger or smaller. | One of those two, by what the part is. |
+
+A part that's too large delivers as many bytes as its limit allows, and never ends. Your reply to
+the last of them is still obeyed, and a skipped part has no content limit. So to drop one large file
+and keep the rest of the form, skip on those bytes or in their pause. Nothing says then whether more
+is coming, so that also drops a file of exactly the limit.
+
+The client chooses whether a part is a file. With the limits above, a field named `video` may have
+2 GB too, so check `is_file` before you gather one in memory.
+
+## Other limits
 - The first place where a body has `--` and its boundary string must be its first boundary, or the
   form is refused with `upload_Problem_damaged_first_boundary`. That keeps a byte order mark or a
   lone LF from losing the first part. It also refuses a valid body whose opening text quotes its own
@@ -70,8 +111,8 @@ Running out of memory aborts the process, unless the call is inside `upload_TRY`
 
 ## What's proved
 [parse/body.stet](parse/body.stet) says what a whole body means, and [receipt.stet](receipt.stet)
-says which event is due next. These hold for every body, with any chunks, pauses and skips, so long
-as the server pushes the body in order and resumes with the bytes that weren't `used`:
+says which event or refusal is due. These hold for every body, with any limits, chunks, pauses and
+skips, so long as the server pushes the body in order and resumes with the bytes that weren't `used`:
 - Parts begin in order, and none is left out, up to the first problem. Each is described from its
   own headers.
 - A part's content reaches the callback byte for byte, and no `content` event is empty. A file
@@ -79,12 +120,18 @@ as the server pushes the body in order and resumes with the bytes that weren't `
 - `part_end` comes only at the part's boundary, and after all of its content. So a part that's cut
   off never ends.
 - When `push` returns, it has delivered every event for the bytes that it used, apart from content
-  that might still be a boundary.
+  that might still be a boundary or is beyond its part's limit.
 - Nothing more of a skipped part is delivered, and the other parts arrive as they would have. No
   part is skipped unless the server asks.
-- Once the whole body has been used, `finish` succeeds if it has no problem, and only then. A
-  refusal names the body's first problem. A body with no closing boundary is never accepted, and a
-  good form that's cut off before that is reported as incomplete.
+- The server is never given more parts than it allowed, more of a part than its limit, or anything
+  from beyond the body's limit.
+- A form is only refused for a limit that it really exceeds, and a skipped part is never too large.
+  A part that's too large has delivered exactly its limit, and is called a file or a field by what
+  it is. Only a pause puts off its refusal.
+- Unless a limit refused the body, `finish` succeeds once all of it has been used if it has no
+  problem, and only then. Any refusal that isn't for a limit names the body's first problem. A body
+  with no closing boundary is never accepted, and a good form that's cut off before that, within
+  the limits, is reported as incomplete.
 - If a form is accepted, the text that was ignored before its first boundary didn't have `--` and
   the boundary string in it. A form whose first boundary is damaged gives no events, and is refused
   by the push that makes that certain. No other opening text counts as damage.
@@ -98,7 +145,9 @@ These hold whatever the server pushes:
 - No body makes the library panic. A push takes at most two steps of reading for each byte, and
   each step ends. That's no limit on its time, or on the callback's.
 - The library holds back less than one boundary, and never gathers more than `max_header_bytes` of
-  a part's headers. No call changes that limit.
+  a part's headers. No call changes that limit, or any other.
+- `with_limits` refuses a negative limit or a name that's listed twice, and accepts any other limits.
+  `new` sets none.
 
 Where the proofs stop:
 - They take `read_boundary` and `read_part` as the meaning of headers, so a mistake in reading a
@@ -123,6 +172,8 @@ and the problem that's given to `describe`. A bad one aborts the process, outsid
 - That a good file name is kept, and which characters are replaced.
 - That a real callback gets what the proofs say. Generated forms, whole, cut and damaged, are
   compared with what was sent, and with a plain version (tests/model.tests).
+- That the first problem is the one reported, whatever the chunks and pauses, when a body breaks a
+  limit and has another problem too. The plain version checks that.
 - The C interface and the small caller, which test/hosts.sh builds and runs. It needs cc with its
   sanitizers, and python3. The caller is sent whole, cut and damaged forms, is killed as it waits
   for more, and shares its folder with other runs. No test cuts the power.
