@@ -146,8 +146,8 @@ These hold whatever the server pushes:
   each step ends. That's no limit on its time, or on the callback's.
 - The library holds back less than one boundary, and never gathers more than `max_header_bytes` of
   a part's headers. No call changes that limit, or any other.
-- `with_limits` refuses a negative limit or a name that's listed twice, and accepts any other limits.
-  `new` sets none.
+- `with_limits` refuses a negative limit or a name that's listed twice, and accepts any other
+  limits. `new` sets none.
 
 Where the proofs stop:
 - They take `read_boundary` and `read_part` as the meaning of headers, so a mistake in reading a

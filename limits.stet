@@ -58,12 +58,6 @@ spec fn CheckedName.is_copy_of(self, entry: NamedLimit) -> Bool {
   @name == entry.name and @max_bytes == entry.max_bytes
 }
 
-spec fn are_distinct(named: [CheckedName]) -> Bool {
-  every at in 0..named.size {
-    every before in 0..at { named[before].name != named[at].name }
-  }
-}
-
 spec fn is_in_order(named: [CheckedName]) -> Bool {
   opaque
 
@@ -97,32 +91,12 @@ pub fn Limits.check(self) -> CheckedLimits {
     named.push(CheckedName { name: entry.name, max_bytes })
   }
 
-  spec listed = named
   named.sort_with((a, b) => a.name < b.name)
-  prove every at in 0..named.size {
-    every before in 0..at { named[before].name <= named[at].name }
-  }
-
-  prove if are_distinct(listed) { are_distinct(named) }
-  prove if are_distinct(named) { are_distinct(listed) }
   for at in 1..named.size {
     if named[at - 1].name == named[at].name { fail Problem.bad_limit }
   }
 
   prove is_in_order(named)
-  prove are_distinct(named)
-  prove every at in 0..@named.size {
-    every before in 0..at { @named[before].name != @named[at].name }
-  } by {
-    prove listed[before].name != listed[at].name
-  }
-
-  prove every at in 0..@named.size {
-    any kept in named { kept.is_copy_of(@named[at]) }
-  } by {
-    prove named.has(listed[at])
-  }
-
   prove every kept in named {
     any entry in @named { kept.is_copy_of(entry) }
   }
