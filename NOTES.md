@@ -1,7 +1,11 @@
 # Notes
 
 ## Open questions about the spec
-None.
+- The longest beginning of a file name can be a directory: `..notes` cut to 2 bytes is `..`, and
+  Windows reads any name of only dots and spaces as a folder. Rule 3 wins, so such a file has no
+  name. Is that what's wanted?
+- Any other cut is exactly the longest beginning, so it may end in a dot or a space, as a cleaned
+  name never does. Windows would save `shell.php.` as `shell.php`. Should those be dropped too?
 
 ## Rules that must always hold
 1. My file arrives byte for byte, however the body is cut into chunks, and even if it contains most
@@ -23,6 +27,10 @@ None.
 11. A form that's within my limits arrives just as it would with none.
 12. For the same skips, what's delivered and which problem is reported don't depend on how the body
     was cut into chunks, or on pauses.
+13. No file name that my server is given is longer than my limit, and one that fits is just as it
+    would be with no limit.
+14. Shortening a name changes nothing else: my server gets the same parts, the same content and the
+    same refusals.
 
 ## Other rules
 **Boundaries**
@@ -76,10 +84,17 @@ None.
   paragraph separators, marks that change the direction of text and a few private-use characters
   become `_`, and bytes that aren't UTF-8 become U+FFFD. Dots and spaces at the end are dropped. If
   nothing is left, the file has no name.
+- A cleaned name that has more bytes of UTF-8 than the server's limit is shortened. Its extension is
+  its last dot and all that follows, if that's at most 16 bytes and the dot isn't its first
+  character. If that fits with the first character, it's kept, after the longest beginning that fits
+  with it. Otherwise the name is cut to its longest beginning that fits.
+- A cut never splits a code point. If it leaves nothing, or only dots and spaces, the file has no
+  name.
 
 **The small caller**
 - It saves a file as `N-name`, and never replaces one. It skips one that has no name, and reports
   that unless the file is empty.
+- It always limits a file name to 234 bytes, which leaves room in 255 for any `N-`.
 - Fields are printed as they arrive. Files get their names only once the whole form is accepted,
   and the `saved` lines come then, in the form's order. If one can't be saved, that's reported, and
   the others are saved.
