@@ -35,3 +35,24 @@ pub fn clean(path: [u8]) -> Text? {
   trimmed = name.trim_end_chars(dot_or_space)
   if trimmed.is_empty() { none } else { trimmed }
 }
+
+// This counts the dot.
+const max_extension_bytes = 16
+
+// Cuts a cleaned name to at most `max_bytes`, and keeps its extension if there's room. Returns none
+// if that leaves no name.
+pub fn shorten(take name: Text, max_bytes: Int) -> Text? {
+  require max_bytes >= 0
+
+  if name.size <= max_bytes { return name }
+
+  if name.bytes.find_last('.') is some(dot) and name.size - dot <= max_extension_bytes {
+    // There's no stem if the dot is the first character, or if that doesn't fit.
+    stem = name[..dot].first_bytes(max_bytes - (name.size - dot))
+    if not stem.is_empty() { return stem + name[dot..] }
+  }
+
+  // The beginning of "..notes" may be a directory.
+  start = name.first_bytes(max_bytes)
+  if start.trim_end_chars(dot_or_space).is_empty() { none } else { start }
+}
