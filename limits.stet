@@ -2,6 +2,7 @@
 
 must not panic
 
+import ./parse/file_name
 import ./parse/headers { Part }
 import ./parse/problem { Problem }
 
@@ -17,6 +18,8 @@ pub data Limits {
   max_field_bytes: Int? = none,
   // No name may be listed twice.
   named: [NamedLimit] = [],
+  // Each cleaned file name, in UTF-8. A longer one is shortened, and never refused.
+  max_file_name_bytes: Int? = none,
 }
 
 // Replaces the file or field limit, for each part whose `name` is exactly these bytes.
@@ -25,10 +28,10 @@ pub data NamedLimit { name: [u8], max_bytes: Int }
 pub spec fn Limits.are_good(self) -> Bool {
   opaque
 
-  [@max_body_bytes, @max_parts, @max_file_bytes, @max_field_bytes].all(limit => (limit else 0) >= 0)
-    and every at, entry in @named {
-      entry.max_bytes >= 0 and every before in 0..at { @named[before].name != entry.name }
-    }
+  limits = [@max_body_bytes, @max_parts, @max_file_bytes, @max_field_bytes, @max_file_name_bytes]
+  limits.all(limit => (limit else 0) >= 0) and every at, entry in @named {
+    entry.max_bytes >= 0 and every before in 0..at { @named[before].name != entry.name }
+  }
 }
 
 // The most content that a part may have.
@@ -45,6 +48,7 @@ pub type Limit = Int where it >= 0
 pub type CheckedLimits {
   pub readonly max_body_bytes: Limit?,
   pub readonly max_parts: Limit?,
+  pub readonly max_file_name_bytes: Limit?,
   max_file_bytes: Limit?,
   max_field_bytes: Limit?,
   // It's in order of name. With a Map, every server would have to supply a random seed.
@@ -76,6 +80,7 @@ pub spec fn CheckedLimits.for_part(self, part: Part) -> Int? {
 pub spec fn CheckedLimits.is_copy_of(self, limits: Limits) -> Bool {
   @max_body_bytes == limits.max_body_bytes
     and @max_parts == limits.max_parts
+    and @max_file_name_bytes == limits.max_file_name_bytes
     and every part: Part { @for_part(part) == limits.for_part(part) }
 }
 
@@ -104,6 +109,7 @@ pub fn Limits.check(self) -> CheckedLimits {
   CheckedLimits {
     max_body_bytes: check_limit(@max_body_bytes),
     max_parts: check_limit(@max_parts),
+    max_file_name_bytes: check_limit(@max_file_name_bytes),
     max_file_bytes: check_limit(@max_file_bytes),
     max_field_bytes: check_limit(@max_field_bytes),
     named,
@@ -118,6 +124,12 @@ pub fn CheckedLimits.max_content_bytes(self, part: Part) -> Limit? {
   at = @named.partition_point(entry => entry.name < part.name)
   if @named.get(at) is some(entry) and entry.name == part.name { return entry.max_bytes }
   if part.is_file { @max_file_bytes } else { @max_field_bytes }
+}
+
+pub fn CheckedLimits.shorten_file_name(self, edit part: Part) {
+  if @max_file_name_bytes is some(most) and part.file_name.take() is some(name) {
+    part.file_name = file_name.shorten(name, most)
+  }
 }
 
 // What's left of a limit. That's none if there's no limit, and then nothing is counted.

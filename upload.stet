@@ -548,8 +548,9 @@ fn Splitter.read_header_line(edit self, input: [u8]) -> Step {
     return Step { used }
   }
 
-  part = headers.read_part(@header_bytes)
+  var part = headers.read_part(@header_bytes)
   if @parts_allowance.spend(1) == 0 { fail Problem.too_many_parts }
+  @limits.shorten_file_name(edit part)
   @content_allowance = Allowance { left: @limits.max_content_bytes(part) }
   @is_file = part.is_file
   @header_bytes.clear()

@@ -13,7 +13,7 @@ pub data Part {
   // Whether the client sent a file name, even an empty one.
   is_file: Bool,
   // A cleaned name for a file, which never includes a directory. A file has none if nothing usable
-  // was left, or if the user didn't choose one.
+  // was left after cleaning or shortening, or if the user didn't choose one.
   file_name: Text?,
   // The value of the part's Content-Type header, as the client sent it.
   content_type: List<u8>?,

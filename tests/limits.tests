@@ -1,4 +1,4 @@
-// Examples of each limit that a server may set. tests/model.tests has generated ones.
+// Examples of each limit that may refuse a form. tests/model.tests has generated ones.
 
 import ../limits { Limits, NamedLimit }
 import ../upload { Event, Reply, Splitter, default_max_header_bytes }
@@ -208,6 +208,7 @@ test "every limit may be as large as an Int" {
     max_file_bytes: most,
     max_field_bytes: most,
     named,
+    max_file_name_bytes: most,
   }
 
   expect split(file_and_field, limits) == "<f>hello!</><t>ok</>"
@@ -220,6 +221,7 @@ test "a negative limit is refused at once" {
   expect new_splitter(Limits { max_file_bytes: bad }) fails :bad_limit
   expect new_splitter(Limits { max_field_bytes: bad }) fails :bad_limit
   expect new_splitter(Limits { named: [limit_for("f", bad)] }) fails :bad_limit
+  expect new_splitter(Limits { max_file_name_bytes: bad }) fails :bad_limit
 }
 
 test "a bad Content-Type doesn't hide a bad limit" {

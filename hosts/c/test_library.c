@@ -3,6 +3,7 @@
 
 #include <assert.h>
 #include <pthread.h>
+#include <stddef.h>
 #include <stdio.h>
 #include <stdlib.h>
 #include <string.h>
@@ -25,6 +26,9 @@ static_assert(upload_Problem_not_form_data == 0 && upload_Problem_bad_content_ty
                 upload_Problem_file_too_large == 10 && upload_Problem_field_too_large == 11 &&
                 upload_Problem_bad_limit == 12,
               "a problem's number has changed");
+
+// A server may give its limits by position, so a new one goes at the end.
+static_assert(offsetof(upload_Limits, named) == 4 * sizeof(upload_IntOrNone), "a limit has moved");
 
 static upload_Bytes bytes_of(const char *text) {
   return (upload_Bytes){(const uint8_t *)text, strlen(text)};
@@ -187,8 +191,8 @@ static void test_the_range_of_each_limit(void) {
     upload_NamedLimit named = {bytes_of("a"), values[i]};
     upload_Limits kinds[] = {
       {.max_body_bytes = limit}, {.max_parts = limit}, {.max_file_bytes = limit},
-      {.max_field_bytes = limit}, {.named = {&named, 1}}};
-    for (int j = 0; j < 5; j++) {
+      {.max_field_bytes = limit}, {.named = {&named, 1}}, {.max_file_name_bytes = limit}};
+    for (int j = 0; j < 6; j++) {
       upload_SplitterOrProblem made = with_limits(kinds[j]);
       if (values[i] < 0) {
         assert(made.kind == upload_SplitterOrProblem_failed);
@@ -204,6 +208,16 @@ static void test_the_range_of_each_limit(void) {
       upload_drop_Splitter(&connection.splitter);
     }
   }
+}
+
+static void test_a_shortened_file_name(void) {
+  upload_SplitterOrProblem made = with_limits((upload_Limits){.max_file_name_bytes = {true, 3}});
+  assert(made.kind == upload_SplitterOrProblem_ok);
+  Connection connection = {.splitter = made.ok};
+  push_next(&connection, body_size);
+  assert(upload_Splitter_finish(&connection.splitter).kind == upload_NothingOrProblem_ok);
+  assert(!strcmp(connection.shown, "<a>one\r\n--xy</><skipped><c e.t text/plain>three</>"));
+  upload_drop_Splitter(&connection.splitter);
 }
 
 static void test_the_splitter_keeps_its_own_copy_of_the_names(void) {
@@ -234,6 +248,7 @@ int main(void) {
   test_the_range_of_max_header_bytes();
   test_a_refused_body();
   test_the_range_of_each_limit();
+  test_a_shortened_file_name();
   test_the_splitter_keeps_its_own_copy_of_the_names();
   puts("test_library: passed");
 }
