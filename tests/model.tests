@@ -436,6 +436,22 @@ test "all content has been delivered by the end of a push, unless it might be a 
   expect outcome.parts[0].content == content[..certain]
 }
 
+// The plain version of the limit on a file name. It drops a character at a time.
+fn plain_shorten(name: Str, limit: Int?) -> Text? {
+  most = limit else return name
+  var kept: Text = name, extension = ""
+  if name.size > most and name.cut_last('.') is (before, some(after)) and not before.is_empty() {
+    last = ".{after}"
+    if last.size <= 16 and name.first_chars(1).size + last.size <= most {
+      (kept, extension) = (before, last)
+    }
+  }
+
+  while kept.size + extension.size > most { _ = kept.pop() }
+  kept.add(extension)
+  if kept.bytes.all(byte => byte is '.' | ' ') { none } else { kept }
+}
+
 // The plain version of the limits. It reads the allowed bytes as if there were none, and then looks
 // for the first part that breaks one.
 fn plain_split_within(body: [u8], boundary: Str, limits: Limits, skipped: [Bool]) -> Outcome {
@@ -445,7 +461,11 @@ fn plain_split_within(body: [u8], boundary: Str, limits: Limits, skipped: [Bool]
   for index, part in unlimited.parts {
     if limits.max_parts == index { return Outcome { parts, ending: "too_many_parts" } }
 
-    head = part.head
+    var head = part.head
+    if part.head.file_name is some(name) {
+      head.file_name = plain_shorten(name, limits.max_file_name_bytes)
+    }
+
     usual = if head.is_file { limits.max_file_bytes } else { limits.max_field_bytes }
     limit = limits.named.first_where(entry => entry.name == head.name)?.max_bytes else usual
     if skipped.get(index) != true and limit is some(most) and part.content.size > most {
@@ -453,7 +473,7 @@ fn plain_split_within(body: [u8], boundary: Str, limits: Limits, skipped: [Bool]
       return Outcome { parts, ending: "{if head.is_file { "file" } else { "field" }}_too_large" }
     }
 
-    parts.push(part)
+    parts.push(ModelPart { ..part, head })
   }
 
   is_too_large = size < body.size and unlimited.ending is "complete" | "incomplete"
@@ -469,7 +489,7 @@ fn Server.expect_keeps_limits(self, body: [u8], boundary: Str, limits: Limits) -
 }
 
 // `cut` says how much of the body is over its limit, and `named` has an item for each part.
-data DrawnLimits { cut: u16?, parts: u8?, file: u8?, field: u8?, named: List<u8?> }
+data DrawnLimits { cut: u16?, parts: u8?, file: u8?, field: u8?, named: List<u8?>, file_name: Few? }
 
 test "any limits are kept as the plain version keeps them" (
   form: Form,
@@ -492,9 +512,56 @@ test "any limits are kept as the plain version keeps them" (
     max_file_bytes: drawn.file.map(n => Int(n)),
     max_field_bytes: drawn.field.map(n => Int(n)),
     named,
+    max_file_name_bytes: drawn.file_name,
   }
 
   _ = server.expect_keeps_limits(body, form.boundary.text, limits)
+}
+
+// A file name is made of these, so that it has many dots, and characters of every size.
+table Glyph   | text: Str {
+  dot         | "."
+  space       | " "
+  slash       | "/"
+  one_byte    | "a"
+  two_bytes   | "é"
+  three_bytes | "写"
+  four_bytes  | "\u{1f600}"
+  long_word   | "abcdefghijklm"
+}
+
+type Glyphs = List<Glyph> where it.size <= 12
+
+test "any file name is shortened as the plain version does it, for every limit" (
+  glyphs: Glyphs,
+  server: Server,
+) {
+  name = glyphs.map(glyph => glyph.text).join("")
+  head = "Content-Disposition: form-data; name=f; filename=\"{name}\"\r\n\r\n"
+  body = "--b\r\n{head}one\r\n--b\r\n{Head.typed.write(1)}two\r\n--b--"
+  for max_file_name_bytes in 0..=name.size {
+    expect server.expect_keeps_limits(body, "b", Limits { max_file_name_bytes }) == "complete"
+  }
+}
+
+test "shortening file names changes nothing else, even in a form that's refused" (
+  form: Form,
+  damage: Damage?,
+  max_file_name_bytes: Few,
+  max_file_bytes: Few?,
+  server: Server,
+) {
+  body = if damage is some(change) { change.apply(form.write()) } else { form.write() }
+  others = Limits { max_file_bytes }
+  var wanted = server.split(body, form.boundary.text, limits: others)
+  for edit part in wanted.parts {
+    if part.head.file_name is some(name) and name.size > max_file_name_bytes {
+      part.head.file_name = plain_shorten(name, max_file_name_bytes)
+    }
+  }
+
+  limits = Limits { ..others, max_file_name_bytes }
+  expect server.split(body, form.boundary.text, limits: limits) == wanted
 }
 
 // Drawn limits seldom meet at one byte, so this tries every pair in one small form.
