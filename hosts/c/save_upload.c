@@ -22,6 +22,9 @@
 // How far the upload may get ahead of the disk.
 enum { max_unsynced_bytes = 8 << 20 };
 
+// Most disks take 255 bytes, and this leaves room for a number of 20 digits and a dash.
+enum { max_file_name_bytes = 234 };
+
 typedef struct {
   int folder;
   uint64_t id;  // It's random, so that no other run has the same working files, even a killed one.
@@ -254,7 +257,7 @@ static const char usage[] =
 int main(int argc, char **argv) {
   upload_NamedLimit *named = calloc((size_t)argc, sizeof *named);
   if (!named) abort();
-  upload_Limits limits = {.named = {named, 0}};
+  upload_Limits limits = {.named = {named, 0}, .max_file_name_bytes = {true, max_file_name_bytes}};
   int at = 1;
   while (argc - at > 2 && read_option(argv[at], argv[at + 1], &limits, named)) at += 2;
   if (argc - at != 2) {

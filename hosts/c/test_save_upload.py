@@ -84,6 +84,21 @@ class SaveUpload(unittest.TestCase):
         self.assertEqual(self.save(body), (1, "saved 1-b\n", message))
         self.assertEqual(self.files(), {"1-b": b"two"})
 
+    def test_files_with_the_same_long_name_are_both_saved(self):
+        sent, kept = ("写" * 100 + ".txt").encode(), "写" * 76 + ".txt"
+        body = file(sent, b"one") + file(sent, b"two") + CLOSING
+        self.assertEqual(self.save(body), (0, f"saved 1-{kept}\nsaved 2-{kept}\n", ""))
+        self.assertEqual(self.files(), {f"1-{kept}": b"one", f"2-{kept}": b"two"})
+
+    def test_a_name_is_cut_to_234_bytes_whatever_the_options(self):
+        kept = "x" * 234
+        for size, limits in [(234, ""), (235, ""), (16_000, "--max-file 3 --max-named t=1")]:
+            with self.subTest(size=size):
+                done = self.save(file(b"x" * size, b"one") + CLOSING, limits=limits)
+                self.assertEqual(done, (0, f"saved 1-{kept}\n", ""))
+                self.assertEqual(self.files(), {f"1-{kept}": b"one"})
+                (self.folder / f"1-{kept}").unlink()
+
     def test_every_file_is_either_saved_or_reported(self):
         draw = random.Random(2)
         keys = [b"filename=", b"filename*=utf-8''", b"filename*=latin1''", b"filename*0="]
