@@ -5,10 +5,13 @@ must not panic
 // True for the name of one entry in a folder, on Unix and on Windows. A colon could name a drive,
 // as in `C:notes.txt`, and a zero byte would end a C string early.
 pub spec fn is_bare(name: Str) -> Bool {
-  not name.is_empty()
-    and name != "."
-    and name != ".."
+  not is_dots_and_spaces(name.bytes)
     and every byte in name.bytes { byte is not '/' | '\\' | ':' | 0 }
+}
+
+// True for "", "." and "..", and for the other names that Windows reads as one of them.
+spec fn is_dots_and_spaces(name: [u8]) -> Bool {
+  every byte in name { byte is '.' | ' ' }
 }
 
 const dot_or_space = ascii_set(". ")
@@ -36,6 +39,30 @@ pub fn clean(path: [u8]) -> Text? {
   if trimmed.is_empty() { none } else { trimmed }
 }
 
+// The longest beginning of a name that has at most `room` bytes, and doesn't split a character.
+spec fn longest_start(name: [u8], room: Int) -> [u8] {
+  decreases room
+  claim result.is_prefix_of(name) and result.size <= max(room, 0)
+  claim result.is_empty() or name.is_boundary(result.size)
+  claim every size in result.size + 1..=room { not name.is_boundary(size) }
+
+  if room <= 0 { return [] }
+  if name.is_boundary(room) { name[..room] } else { longest_start(name, room - 1) }
+}
+
+// Whether `given` is what a limit of `max_bytes` should make of a name.
+pub spec fn is_shortened(given: Text?, name: [u8], max_bytes: Int) -> Bool {
+  opaque
+
+  if name.size <= max_bytes { return given is some(text) and text.bytes == name }
+
+  dot = name.find_last('.') else 0
+  stem = longest_start(name, max_bytes - name[dot..].size)
+  keeps_extension = dot > 0 and name[dot..].size <= 16 and not stem.is_empty()
+  wanted = if keeps_extension { stem + name[dot..] } else { longest_start(name, max_bytes) }
+  if given is some(text) { text.bytes == wanted } else { is_dots_and_spaces(wanted) }
+}
+
 // This counts the dot.
 const max_extension_bytes = 16
 
@@ -43,16 +70,24 @@ const max_extension_bytes = 16
 // if that leaves no name.
 pub fn shorten(take name: Text, max_bytes: Int) -> Text? {
   require max_bytes >= 0
+  claim if is_bare(name) { is_shortened(result, name.bytes, max_bytes) }
+  claim if result is some(given) { given.size <= max_bytes }
+  claim if name.size <= max_bytes { result == name }
+
+  // A cut never turns a name into a directory.
+  claim if is_bare(name) and result is some(given) { is_bare(given) }
 
   if name.size <= max_bytes { return name }
 
+  var short: Text = name.first_bytes(max_bytes)
+  prove short.bytes == longest_start(name.bytes, max_bytes)
   if name.bytes.find_last('.') is some(dot) and name.size - dot <= max_extension_bytes {
     // There's no stem if the dot is the first character, or if that doesn't fit.
     stem = name[..dot].first_bytes(max_bytes - (name.size - dot))
-    if not stem.is_empty() { return stem + name[dot..] }
+    prove stem.bytes == longest_start(name.bytes, max_bytes - (name.size - dot))
+    if not stem.is_empty() { short = stem + name[dot..] }
   }
 
   // The beginning of "..notes" may be a directory.
-  start = name.first_bytes(max_bytes)
-  if start.trim_end_chars(dot_or_space).is_empty() { none } else { start }
+  if short.trim_end_chars(dot_or_space).is_empty() { none } else { short }
 }

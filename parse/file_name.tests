@@ -86,6 +86,7 @@ test "a cut that would leave a directory leaves no name" {
   expect shorten(".. notes", 3) == none
   expect shorten("...notes", 3) == none
   expect shorten(" notes", 1) == none
+  expect shorten(" a.", 2) == none
 }
 
 test "any other cut may end in a dot or a space" {
