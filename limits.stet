@@ -126,7 +126,19 @@ pub fn CheckedLimits.max_content_bytes(self, part: Part) -> Limit? {
   if part.is_file { @max_file_bytes } else { @max_field_bytes }
 }
 
+// Whether `given` is the part that a client `described`, with no change but to a long file name.
+pub spec fn CheckedLimits.gives(self, given: Part, described: Part) -> Bool {
+  identical(Part { ..given, file_name: described.file_name }, described)
+    and if @max_file_name_bytes is some(most) and described.file_name is some(name) {
+      file_name.is_shortened(given.file_name, name.bytes, most)
+    } else {
+      given.file_name == described.file_name
+    }
+}
+
 pub fn CheckedLimits.shorten_file_name(self, edit part: Part) {
+  claim @gives(part, old part)
+
   if @max_file_name_bytes is some(most) and part.file_name.take() is some(name) {
     part.file_name = file_name.shorten(name, most)
   }

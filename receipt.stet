@@ -37,7 +37,7 @@ spec fn Receipt.after_event(self, event: Event) -> Receipt {
 spec fn Receipt.after_skip(self) -> Receipt { Receipt { ..self, is_open: false } }
 
 // Whether this is the right event to give the server now.
-spec fn Receipt.is_due(self, body: Body, event: Event) -> Bool {
+spec fn Receipt.is_due(self, body: Body, limits: CheckedLimits, event: Event) -> Bool {
   if body.has_damaged_start() { return false }
 
   match event {
@@ -46,7 +46,7 @@ spec fn Receipt.is_due(self, body: Body, event: Event) -> Bool {
       and body.has_headers(@start)
       and @position == body.next_start(@start)
       and headers.read_part(body.headers(@start)) returns described
-      and identical(described, part)
+      and limits.gives(part, described)
     // Content comes byte for byte, and in order.
     :content(bytes) =>
       @is_open and not bytes.is_empty() and (@content + bytes).is_prefix_of(body.content(@start))

@@ -179,7 +179,7 @@ export fn Splitter.push(edit self, chunk: [u8], on_event: fn(Event) -> Reply) ->
   // Whatever the body is, if this is its next chunk, then each event is the one that's due.
   claim before deliver(receipt, event, _) {
     every body: Body {
-      if (old self).expects(body, allowed) { receipt.is_due(body, event) }
+      if (old self).expects(body, allowed) { receipt.is_due(body, old @limits, event) }
     }
   }
 
@@ -241,8 +241,9 @@ export fn Splitter.push(edit self, chunk: [u8], on_event: fn(Event) -> Reply) ->
   claim before deliver(_, _, _) { not (deliver returned :pause) }
   claim if succeeds { result.is_paused == (deliver returned :pause) }
 
-  // The server is never given a file name that has a directory.
+  // The server is never given a file name that has a directory, or that's longer than its limit.
   claim before deliver(_, event, _) { has_no_directory(event) }
+  claim before deliver(_, event, _) { has_no_long_name(event, old @limits) }
 
   // Only a closing boundary makes a body complete.
   claim if @is_closed() and not (old self).is_closed() {
@@ -320,6 +321,12 @@ spec fn has_no_directory(event: Event) -> Bool {
   } else {
     true
   }
+}
+
+spec fn has_no_long_name(event: Event, limits: CheckedLimits) -> Bool {
+  not (event is :part_begin(part)
+    and part.file_name is some(name)
+    and exceeds(name.size, limits.max_file_name_bytes))
 }
 
 // Does what the reply `skip` does, for a server that decides between pushes, as it may in a pause.
@@ -419,7 +426,10 @@ fn Splitter.step(edit self, input: [u8]) -> Step {
     result.used <= input.size and (@state is not :overflowed or result.used == 0)
   }
 
-  claim if succeeds and result.output is :event(event) { has_no_directory(event) }
+  claim if succeeds and result.output is :event(event) {
+    has_no_directory(event) and has_no_long_name(event, @limits)
+  }
+
   claim if @is_closed() and not (old self).is_closed() {
     Scanner.scan returned :boundary(:dashes, _)
   }

@@ -70,7 +70,7 @@ const max_extension_bytes = 16
 // if that leaves no name.
 pub fn shorten(take name: Text, max_bytes: Int) -> Text? {
   require max_bytes >= 0
-  claim if is_bare(name) { is_shortened(result, name.bytes, max_bytes) }
+  claim is_shortened(result, name.bytes, max_bytes)
   claim if result is some(given) { given.size <= max_bytes }
   claim if name.size <= max_bytes { result == name }
 

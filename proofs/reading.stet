@@ -93,9 +93,10 @@ spec fn Splitter.fits_after(self, body: Body, step: Step) -> Bool {
   receipt = @receipt.after_reading(step.used)
   match step.output {
     :nothing => @fits(body, receipt)
-    :event(event) => receipt.is_due(body, event) and @fits(body, receipt.after_event(event))
-    :released(bytes) =>
-      receipt.is_due(body, :content(bytes)) and @fits(body, receipt.after_event(:content(bytes)))
+    :event(event) =>
+      receipt.is_due(body, @limits, event) and @fits(body, receipt.after_event(event))
+    :released(bytes) => receipt.is_due(body, @limits, :content(bytes))
+      and @fits(body, receipt.after_event(:content(bytes)))
   }
 }
 
