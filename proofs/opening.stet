@@ -26,14 +26,12 @@ proof fn is_found_in_opening(before: Splitter, input: [u8], found: Found) {
       }
     }
   } by {
-    seen = body.between(first_start, at - held.size)
     match found {
       :content(size) => {
         rules_out_unfinished(body, input, at, size)
 
         // No boundary can begin in this text, so a marker in it is damage.
         marker_is_damage(body, at + size)
-        prove seen + input[..size] == body.between(first_start, at + size)
       }
       :released(bytes) => {
         rules_out_unfinished(body, held + input, at - held.size, held.size)
