@@ -25,7 +25,8 @@ a millisecond for a small one.
 
 Before its folder it takes, in any order, `--max-body N`, `--max-parts N`, `--max-file N`,
 `--max-field N`, and any number of `--max-named NAME=N`, split at the last `=`. N is decimal digits,
-up to 2^63 - 1. They set the limits that are [described below](#set-limits).
+up to 2^63 - 1. They set the limits that are [described below](#set-limits). It always shortens a
+file name to 234 bytes, which leaves room in 255 for any number in front.
 
 ## Call it
 Start from [hosts/c/save_upload.c](hosts/c/save_upload.c), which saves files, skips parts and pauses
@@ -52,8 +53,9 @@ What the server has to do:
 - Copy whatever it needs from an event before the callback returns. Strings have a size, and no
   zero byte after them.
 - Discard a part that has no `part_end`, and keep the others only if `finish` succeeds.
-- Treat a file name as a suggestion. It has no directory, but it may be very long, already taken,
-  or special, as `.htaccess` and Windows' `NUL` are. A file may have content and no usable name.
+- Treat a file name as a suggestion. It has no directory, but it may be already taken, or special,
+  as `.htaccess` and Windows' `NUL` are. It may be very long, unless you
+  [limit it](#shorten-file-names). A file may have content and no usable name.
 - Set limits, if it wants any. With `new`, a body may be of any size and have any number of parts.
 - Use a splitter on one thread at a time, and never from its own callback. Splitters share nothing.
 
@@ -72,13 +74,15 @@ upload_Limits limits = {
   .max_file_bytes = {.is_some = true, .value = 10000000},
   .max_field_bytes = {.is_some = true, .value = 4096},
   .named = {named, 2},
+  .max_file_name_bytes = {.is_some = true, .value = 255},
 };
 upload_SplitterOrProblem made =
   upload_Splitter_with_limits(content_type, upload_default_max_header_bytes, &limits);
 ```
-Leave out any that you don't want. Exactly the limit is allowed, and it may be from 0 to 2^63 - 1.
-A negative one, or a name that's listed twice, fails at once with `upload_Problem_bad_limit`. The
-splitter keeps its own copy of the list and its names.
+Leave out any that you don't want. Use an initializer that names its fields, as here, so that the
+others are zero, including any that a later version adds. Exactly the limit is allowed, and it may
+be from 0 to 2^63 - 1. A negative one, or a name that's listed twice, fails at once with
+`upload_Problem_bad_limit`. The splitter keeps its own copy of the list and its names.
 
 | Limit | What counts | `upload_Problem_…` |
 |-|-|-|
@@ -87,6 +91,7 @@ splitter keeps its own copy of the list and its names.
 | `max_file_bytes` | The content of each file. | `file_too_large` |
 | `max_field_bytes` | The content of each field. | `field_too_large` |
 | `named` | The content of each part whose `name` is exactly those bytes. It replaces the file or field limit, whether it's larger or smaller. | One of those two, by what the part is. |
+| `max_file_name_bytes` | Each cleaned file name, in UTF-8. | None. A longer name is [shortened](#shorten-file-names). |
 
 A part that's too large delivers as many bytes as its limit allows, and never ends. Your reply to
 the last of them is still obeyed, and a skipped part has no content limit. So to drop one large file
@@ -95,6 +100,24 @@ is coming, so that also drops a file of exactly the limit.
 
 The client chooses whether a part is a file. With the limits above, a field named `video` may have
 2 GB too, so check `is_file` before you gather one in memory.
+
+## Shorten file names
+A name that fits `max_file_name_bytes` is unchanged, and so are field names and types. A longer one
+keeps its extension if that fits with its first character, and as much before the extension as fits.
+Otherwise it's cut to its longest beginning that fits. The extension is the last dot and all that
+follows, if that's at most 16 bytes and the dot isn't the first character.
+
+| Name | Limit | The server is given |
+|-|-|-|
+| `holiday.jpeg` | 11 | `holida.jpeg` |
+| `holiday.jpeg` | 5 | `holid` |
+| `写真集.txt` | 12 | `写真.txt`, since a cut never splits a code point. |
+| `写真集.txt` | 2 | A file with no name, since nothing fits. |
+| `..notes` | 2 | A file with no name, since only dots and spaces could mean a directory. |
+
+Two long names may become the same. A cut may also bring a new extension to the end, or leave a dot
+or a space there, which Windows drops. `shell.php.` followed by 16 letters can become `shell.php` or
+`shell.php.`, so allow for both if you check extensions.
 
 ## Other limits
 - The first place where a body has `--` and its boundary string must be its first boundary, or the
@@ -114,7 +137,8 @@ The client chooses whether a part is a file. With the limits above, a field name
 says which event or refusal is due. These hold for every body, with any limits, chunks, pauses and
 skips, so long as the server pushes the body in order and resumes with the bytes that weren't `used`:
 - Parts begin in order, and none is left out, up to the first problem. Each is described from its
-  own headers.
+  own headers, and the limit on file names changes nothing in that but the file name. A name that
+  fits is as it would be with no limit, and a longer one is shortened exactly as described above.
 - A part's content reaches the callback byte for byte, and no `content` event is empty. A file
   stays whole however much of a boundary it has, if none of its lines begins with all of one.
 - `part_end` comes only at the part's boundary, and after all of its content. So a part that's cut
@@ -127,7 +151,7 @@ skips, so long as the server pushes the body in order and resumes with the bytes
   from beyond the body's limit.
 - A form is only refused for a limit that it really exceeds, and a skipped part is never too large.
   A part that's too large has delivered exactly its limit, and is called a file or a field by what
-  it is. Only a pause puts off its refusal.
+  it is. Only a pause puts off its refusal. No form is refused for the limit on file names.
 - Unless a limit refused the body, `finish` succeeds once all of it has been used if it has no
   problem, and only then. Any refusal that isn't for a limit names the body's first problem. A body
   with no closing boundary is never accepted, and a good form that's cut off before that, within
@@ -137,8 +161,8 @@ skips, so long as the server pushes the body in order and resumes with the bytes
   by the push that makes that certain. No other opening text counts as damage.
 
 These hold whatever the server pushes:
-- A file name that the server is given is never empty, `.` or `..`, and has no slash, backslash,
-  colon or zero byte.
+- A file name that the server is given is never longer than its limit. It's never empty or only dots
+  and spaces, as `.` and `..` are, and has no slash, backslash, colon or zero byte.
 - After the callback asks for a pause, that push makes no more calls, and reports the pause. A push
   that succeeds without a pause reports that it used the whole chunk.
 - After a refusal nothing is delivered, and every later `push` and `finish` fails in the same way.
@@ -173,7 +197,8 @@ and the problem that's given to `describe`. A bad one aborts the process, outsid
 - That a real callback gets what the proofs say. Generated forms, whole, cut and damaged, are
   compared with what was sent, and with a plain version (tests/model.tests).
 - That the first problem is the one reported, whatever the chunks and pauses, when a body breaks a
-  limit and has another problem too. The plain version checks that.
+  limit and has another problem too. The plain version checks that. Such bodies are also sent with
+  and without a limit on file names, to check that it doesn't change which problem wins.
 - The C interface and the small caller, which test/hosts.sh builds and runs. It needs cc with its
   sanitizers, and python3. The caller is sent whole, cut and damaged forms, is killed as it waits
   for more, and shares its folder with other runs. No test cuts the power.
