@@ -81,7 +81,10 @@ pub fn shorten(take name: Text, max_bytes: Int) -> Text? {
 
   var short: Text = name.first_bytes(max_bytes)
   prove short.bytes == longest_start(name.bytes, max_bytes)
-  if name.bytes.find_last('.') is some(dot) and name.size - dot <= max_extension_bytes {
+
+  // A second call of `find_last` would keep the scanner's from being inlined, and slow each push.
+  last_dot = name.bytes.find_last_where(byte => byte == '.')
+  if last_dot is some(dot) and name.size - dot <= max_extension_bytes {
     // There's no stem if the dot is the first character, or if that doesn't fit.
     stem = name[..dot].first_bytes(max_bytes - (name.size - dot))
     prove stem.bytes == longest_start(name.bytes, max_bytes - (name.size - dot))
