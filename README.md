@@ -137,8 +137,10 @@ or a space there, which Windows drops. `shell.php.` followed by 16 letters can b
 says which event or refusal is due. These hold for every body, with any limits, chunks, pauses and
 skips, so long as the server pushes the body in order and resumes with the bytes that weren't `used`:
 - Parts begin in order, and none is left out, up to the first problem. Each is described from its
-  own headers, and the limit on file names changes nothing in that but the file name. A name that
-  fits is as it would be with no limit, and a longer one is shortened exactly as described above.
+  own headers.
+- A file name that fits its limit is as it would be with none, and a longer one is shortened exactly
+  as [described above](#shorten-file-names). That changes nothing else in the part, and never
+  refuses a form.
 - A part's content reaches the callback byte for byte, and no `content` event is empty. A file
   stays whole however much of a boundary it has, if none of its lines begins with all of one.
 - `part_end` comes only at the part's boundary, and after all of its content. So a part that's cut
@@ -150,36 +152,40 @@ skips, so long as the server pushes the body in order and resumes with the bytes
 - The server is never given more parts than it allowed, more of a part than its limit, or anything
   from beyond the body's limit.
 - A form is only refused for a limit that it really exceeds, and a skipped part is never too large.
-  A part that's too large has delivered exactly its limit, and is called a file or a field by what
-  it is. Only a pause puts off its refusal. No form is refused for the limit on file names.
-- Unless a limit refused the body, `finish` succeeds once all of it has been used if it has no
-  problem, and only then. Any refusal that isn't for a limit names the body's first problem. A body
-  with no closing boundary is never accepted, and a good form that's cut off before that, within
+- A part that's too large delivers exactly its limit, and the problem says whether it's a file or a
+  field. Only a pause puts off its refusal.
+- Once `push` has used the whole body, `finish` accepts a good form and refuses a bad one. Called
+  sooner, it may accept a form that the remaining bytes would have had refused.
+- Any refusal that isn't for a limit names the body's first problem.
+- A body with no closing boundary is never accepted. A good form that's cut off before that, within
   the limits, is reported as incomplete.
-- If a form is accepted, the text that was ignored before its first boundary didn't have `--` and
-  the boundary string in it. A form whose first boundary is damaged gives no events, and is refused
-  by the push that makes that certain. No other opening text counts as damage.
+- If the first place that has `--` and the boundary string isn't a good boundary, the form gives no
+  events, and is refused by the push that makes that certain. Any other opening text is ignored.
 
 These hold whatever the server pushes:
 - A file name that the server is given is never longer than its limit. It's never empty or only dots
   and spaces, as `.` and `..` are, and has no slash, backslash, colon or zero byte.
 - After the callback asks for a pause, that push makes no more calls, and reports the pause. A push
   that succeeds without a pause reports that it used the whole chunk.
-- After a refusal nothing is delivered, and every later `push` and `finish` fails in the same way.
-- No body makes the library panic. A push takes at most two steps of reading for each byte, and
-  each step ends. That's no limit on its time, or on the callback's.
-- The library holds back less than one boundary, and never gathers more than `max_header_bytes` of
-  a part's headers. No call changes that limit, or any other.
+- Once a `push` fails, nothing more is delivered, and every later `push` and `finish` fails in the
+  same way. An `incomplete` from `finish` isn't final: more pushes would carry on with the form.
+- No body makes the library panic or loop forever. How long a push takes is only tested.
+- The library holds back at most five bytes more than the length of the boundary string, and never
+  gathers more than `max_header_bytes` of a part's headers.
+- No call changes a splitter's limits.
 - `with_limits` refuses a negative limit or a name that's listed twice, and accepts any other
   limits. `new` sets none.
 
 Where the proofs stop:
-- They take `read_boundary` and `read_part` as the meaning of headers, so a mistake in reading a
-  header would pass them. They find where a part's headers are, but not whether they're good.
-  `new` is proved to refuse only what `read_boundary` does.
-- They note each event and reply in `deliver`. That it passes the event to the callback once and
-  returns its reply unchanged, and that nothing else calls the callback, is only tested. So what's
-  proved of pauses and skips depends on that too.
+- They go by the boundaries that the body really has, so they don't catch all damage. A part is
+  ignored if the form's first boundary has lost a byte. It becomes content of the part before it if
+  a later boundary has, or has a lone LF in place of CR LF. Such a form can still be accepted.
+- They find where a part's headers are, but reading any header is only tested. That decides what
+  the boundary string is, which headers are refused, what a part is named and whether it's a file,
+  and so which content limit it gets.
+- They follow each event as far as one small function, `deliver`. It's only tested that this calls
+  the callback once and returns its reply unchanged, and that nothing else calls the callback.
+  Every rule above about events, pauses and skips depends on that.
 - They're about the Stet source, and assume that memory doesn't run out and that the server does
   its part, as listed above.
 
