@@ -42,3 +42,50 @@ Each of these follows README.md or NOTES.md, and could still hurt a user. The bo
    for a file that doesn't exist. Terminal escapes are printed as they are, too.
 9. **The small caller numbers from 1 in each run.** A second upload of `a` to the same folder is
    reported as `1-a: File exists`, and isn't saved.
+
+## 2027-01-06, a second review, at fb1f0ff
+No bug was found. The first gap below comes closest.
+
+### What was tried
+All of it ran against the release's C library or the small caller.
+- About 560,000 part headers and 45,000 request types, against a separate reader. They included
+  every one-byte change to five samples. The only difference was that `{` and `}` are allowed in the
+  name of a header or a parameter, as in MIME.
+- About 340,000 pairs of a file name and a limit, against the rule in NOTES.md. The names mixed dots,
+  spaces, emoji and characters whose size changes in cleaning. All agreed.
+- 6,000 forms from Python's requests and Werkzeug, curl's rarer options, and Go's `FormatMediaType`.
+- Other hosts: C++, C99, static and shared builds, a splitter moved to a new address and thread for
+  each byte, coroutines that switch in the callback, an 8 KiB stack and null empty chunks.
+- One chunk of 5 GiB, and one of a million parts with a pause at every event, which took 0.8 s.
+- 30,000 whole, cut and damaged requests with limits, pauses and skips, under valgrind. There was no
+  leak or bad read.
+- The small caller and C tests from before the last ticket, which still build, and the tests pass.
+  Small parts and 1-byte chunks are as fast as they were then.
+- The small caller with its opens, reads, writes, closes, syncs, links and unlinks failing in turn,
+  closed standard streams, too few descriptors, its folder replaced or emptied during a form, and
+  eight runs racing for the same names. Every saved file was right, and every loss exited with a
+  failure.
+
+### For the owner to decide
+These add to the list above. None breaks SPEC.md, README.md or NOTES.md.
+
+10. **An older server that fills in `upload_Limits` a field at a time can get a stray name limit.**
+    One that takes the struct from `malloc`, and sets all five fields that it had at e92f2d8, builds
+    today with no warning. With reused memory that I had filled with the number 1, `holiday.jpeg`
+    arrived as `h`. The older library gave `holiday.jpeg`. TICKET.md says that such a server keeps
+    its answers. README.md now asks for an initializer, but then it only showed one.
+11. **curl's several files in one field aren't seen as files.** `curl -F f=@a.txt,b.txt` sends a
+    nested `multipart/mixed` part, which arrives as a field, so even `--max-file 0` accepts it. The
+    small caller prints it, saves neither file, gives no warning and exits with 0.
+12. **`filename*` hides the plain name, even when it's empty.** `filename=a.txt; filename*=UTF-8''`
+    is a file with no name. `filename="photo.jpg"; filename*=UTF-8''shell.php` is `shell.php`, though
+    a filter in front of the server may have read only `photo.jpg`.
+13. **A field named by `name*` has the whole form refused.** Go's `mime.FormatMediaType` writes the
+    name `café` as `name*=utf-8''caf%C3%A9`, which is `bad_disposition`.
+14. **No limit covers the boundary string, which costs ten times its size in memory.** A thousand
+    splitters with 64 KiB boundaries held 630 MiB before any body, with `max_header_bytes` at 100.
+    Only the server's own limit on request headers bounds that.
+15. **Two forms in one body are accepted as the first alone.** The second is text after the closing
+    boundary, and the server can't tell that anything was ignored.
+16. **The small caller never syncs its folder.** A trace shows the content synced, but not the new
+    name, before `saved` and exit 0. So a power cut could lose a saved file. No cut was tried.
