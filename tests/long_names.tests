@@ -72,6 +72,18 @@ test given_name {
   "", 5                        => none
 }
 
+test "a cut doesn't give a file an extension that it never had" {
+  expect given_name("shell.php.abcdefghijklmnop", each(9, 10)) == "shell_php"
+  expect given_name("shell.php.abcdefghijklmnop", 11) == "shell_php_a"
+  expect given_name("shell.php.abcdefghijklmnop", 26) == "shell.php.abcdefghijklmnop"
+  expect given_name(".htaccess.abcdefghijklmnop", 9) == "_htaccess"
+  expect given_name("a.php.jpeg", 5) == "a_php"
+  expect given_name("..notes", 3) == "__n"
+  expect given_name("backup.tar.gz", 12) == "backup.ta.gz"
+}
+
+test "a cut doesn't leave a space at the end" { expect given_name("my notes", 3) == "my" }
+
 test "the limit is measured on the cleaned name" {
   expect given_name("trip/day1/12:30.txt", 9) == "12_30.txt"
   expect name_from("filename*=UTF-8''caf%C3%A9s.txt", 8) == "caf.txt"

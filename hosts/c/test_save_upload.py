@@ -99,6 +99,12 @@ class SaveUpload(unittest.TestCase):
                 self.assertEqual(self.files(), {f"1-{kept}": b"one"})
                 (self.folder / f"1-{kept}").unlink()
 
+    def test_a_cut_does_not_give_a_file_a_new_extension(self):
+        body = file(b"a" * 230 + b".phpabcdefghijklmnop", b"hello") + CLOSING
+        saved = "1-" + "a" * 230 + "_php"
+        self.assertEqual(self.save(body), (0, f"saved {saved}\n", ""))
+        self.assertEqual(self.files(), {saved: b"hello"})
+
     def test_every_file_is_either_saved_or_reported(self):
         draw = random.Random(2)
         keys = [b"filename=", b"filename*=utf-8''", b"filename*=latin1''", b"filename*0="]
