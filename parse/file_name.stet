@@ -3,9 +3,10 @@
 must not panic
 
 // True for the name of one entry in a folder, on Unix and on Windows. A colon could name a drive,
-// as in `C:notes.txt`, and a zero byte would end a C string early.
+// as in `C:notes.txt`, and a zero byte would end a C string early. Windows drops dots and spaces
+// from the end, which would leave another name.
 pub spec fn is_bare(name: Str) -> Bool {
-  not is_dots_and_spaces(name.bytes)
+  name.bytes.last() is not none | some('.' | ' ')
     and every byte in name.bytes { byte is not '/' | '\\' | ':' | 0 }
 }
 
@@ -63,6 +64,9 @@ pub spec fn is_shortened(given: Text?, name: [u8], max_bytes: Int) -> Bool {
   if given is some(text) { text.bytes == wanted } else { is_dots_and_spaces(wanted) }
 }
 
+// The last dot and all that follows, however long that is and wherever it begins.
+spec fn extension(name: [u8]) -> [u8]? { name[(try name.find_last('.'))..] }
+
 // This counts the dot.
 const max_extension_bytes = 16
 
@@ -74,8 +78,13 @@ pub fn shorten(take name: Text, max_bytes: Int) -> Text? {
   claim if result is some(given) { given.size <= max_bytes }
   claim if name.size <= max_bytes { result == name }
 
-  // A cut never turns a name into a directory.
+  // A cut never turns a name into a directory, or one whose end Windows would drop.
   claim if is_bare(name) and result is some(given) { is_bare(given) }
+
+  // Nor does it give a file an extension that it never had.
+  claim if result is some(given) and extension(given.bytes) is some(ending) {
+    extension(name.bytes) == ending
+  }
 
   if name.size <= max_bytes { return name }
 
