@@ -1,11 +1,7 @@
 # Notes
 
 ## Open questions about the spec
-- The longest beginning of a file name can be a directory: `..notes` cut to 2 bytes is `..`, and
-  Windows reads any name of only dots and spaces as a folder. Rule 3 wins, so such a file has no
-  name. Is that what's wanted?
-- Any other cut is exactly the longest beginning, so it may end in a dot or a space, as a cleaned
-  name never does. Windows would save `shell.php.` as `shell.php`. Should those be dropped too?
+None.
 
 ## Rules that must always hold
 1. My file arrives byte for byte, however the body is cut into chunks, and even if it contains most
@@ -31,6 +27,8 @@
     would be with no limit.
 14. Shortening a name changes nothing else: my server gets the same parts, the same content and the
     same refusals.
+15. A shortened name either ends in the extension that it had or has no dot at all, and never ends
+    in a dot or a space.
 
 ## Other rules
 **Boundaries**
@@ -87,9 +85,9 @@
 - A cleaned name that has more bytes of UTF-8 than the server's limit is shortened. Its extension is
   its last dot and all that follows, if that's at most 16 bytes and the dot isn't its first
   character. If that fits with the first character, it's kept, after the longest beginning that fits
-  with it. Otherwise the name is cut to its longest beginning that fits.
-- A cut never splits a code point. If it leaves nothing, or only dots and spaces, the file has no
-  name.
+  with it. Otherwise the name is cut to its longest beginning that fits, the dots and spaces at the
+  end of that are dropped, and then every dot that's left becomes `_`.
+- A cut never splits a code point. If it leaves nothing, the file has no name.
 
 **The small caller**
 - It saves a file as `N-name`, and never replaces one. It skips one that has no name, and reports

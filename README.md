@@ -104,7 +104,8 @@ The client chooses whether a part is a file. With the limits above, a field name
 ## Shorten file names
 A name that fits `max_file_name_bytes` is unchanged, and so are field names and types. A longer one
 keeps its extension if that fits with its first character, and as much before the extension as fits.
-Otherwise it's cut to its longest beginning that fits. The extension is the last dot and all that
+Otherwise it's cut to its longest beginning that fits, the dots and spaces at the end of that are
+dropped, and then every dot that's left becomes `_`. The extension is the last dot and all that
 follows, if that's at most 16 bytes and the dot isn't the first character.
 
 | Name | Limit | The server is given |
@@ -113,11 +114,11 @@ follows, if that's at most 16 bytes and the dot isn't the first character.
 | `holiday.jpeg` | 5 | `holid` |
 | `写真集.txt` | 12 | `写真.txt`, since a cut never splits a code point. |
 | `写真集.txt` | 2 | A file with no name, since nothing fits. |
-| `..notes` | 2 | A file with no name, since only dots and spaces could mean a directory. |
+| `shell.php.abcdefghijklmnop` | 10 | `shell_php` |
+| `my notes` | 3 | `my` |
+| `..notes` | 2 | A file with no name, since nothing is left. |
 
-Two long names may become the same. A cut may also bring a new extension to the end, or leave a dot
-or a space there, which Windows drops. `shell.php.` followed by 16 letters can become `shell.php` or
-`shell.php.`, so allow for both if you check extensions.
+A cut never gives a file a new extension, but two long names may become the same.
 
 ## Other limits
 - The first place where a body has `--` and its boundary string must be its first boundary, or the
@@ -141,6 +142,7 @@ skips, so long as the server pushes the body in order and resumes with the bytes
 - A file name that fits its limit is as it would be with none, and a longer one is shortened exactly
   as [described above](#shorten-file-names). That changes nothing else in the part, and never
   refuses a form.
+- A shortened name either ends in the extension that it had, or has no dot at all.
 - A part's content reaches the callback byte for byte, and no `content` event is empty. A file
   stays whole however much of a boundary it has, if none of its lines begins with all of one.
 - `part_end` comes only at the part's boundary, and after all of its content. So a part that's cut
@@ -163,8 +165,8 @@ skips, so long as the server pushes the body in order and resumes with the bytes
   events, and is refused by the push that makes that certain. Any other opening text is ignored.
 
 These hold whatever the server pushes:
-- A file name that the server is given is never longer than its limit. It's never empty or only dots
-  and spaces, as `.` and `..` are, and has no slash, backslash, colon or zero byte.
+- A file name that the server is given is never longer than its limit. It's never empty, never ends
+  in a dot or a space, as `.` and `..` do, and has no slash, backslash, colon or zero byte.
 - After the callback asks for a pause, that push makes no more calls, and reports the pause. A push
   that succeeds without a pause reports that it used the whole chunk.
 - Once a `push` fails, nothing more is delivered, and every later `push` and `finish` fails in the

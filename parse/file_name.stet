@@ -60,8 +60,15 @@ pub spec fn is_shortened(given: Text?, name: [u8], max_bytes: Int) -> Bool {
   dot = name.find_last('.') else 0
   stem = longest_start(name, max_bytes - name[dot..].size)
   keeps_extension = dot > 0 and name[dot..].size <= 16 and not stem.is_empty()
-  wanted = if keeps_extension { stem + name[dot..] } else { longest_start(name, max_bytes) }
+  cut = longest_start(name, max_bytes)
+  wanted = if keeps_extension { stem + name[dot..] } else { without_dots(cut) }
   if given is some(text) { text.bytes == wanted } else { is_dots_and_spaces(wanted) }
+}
+
+// Drops the dots and spaces at the end of a cut, and has `_` for each dot that's left.
+spec fn without_dots(cut: [u8]) -> [u8] {
+  last = cut.find_last_where(byte => byte is not '.' | ' ') else return []
+  cut[..last + 1].map(byte => if byte == '.' { '_' } else { byte })
 }
 
 // The last dot and all that follows, however long that is and wherever it begins.
@@ -70,8 +77,8 @@ spec fn extension(name: [u8]) -> [u8]? { name[(try name.find_last('.'))..] }
 // This counts the dot.
 const max_extension_bytes = 16
 
-// Cuts a cleaned name to at most `max_bytes`, and keeps its extension if there's room. Returns none
-// if that leaves no name.
+// Cuts a cleaned name to at most `max_bytes`. It keeps its extension if there's room, and is
+// otherwise left with no dot. Returns none if that leaves no name.
 pub fn shorten(take name: Text, max_bytes: Int) -> Text? {
   require max_bytes >= 0
   claim is_shortened(result, name.bytes, max_bytes)
@@ -88,8 +95,11 @@ pub fn shorten(take name: Text, max_bytes: Int) -> Text? {
 
   if name.size <= max_bytes { return name }
 
-  var short: Text = name.first_bytes(max_bytes)
-  prove short.bytes == longest_start(name.bytes, max_bytes)
+  cut = name.first_bytes(max_bytes)
+  prove cut.bytes == longest_start(name.bytes, max_bytes)
+
+  // A dot that's left would begin a new extension, as in "a.php" from "a.php.jpeg".
+  var short = cut.trim_end_chars(dot_or_space).replace(".", "_")
 
   // A second call of `find_last` would keep the scanner's from being inlined, and slow each push.
   last_dot = name.bytes.find_last_where(byte => byte == '.')
@@ -100,6 +110,5 @@ pub fn shorten(take name: Text, max_bytes: Int) -> Text? {
     if not stem.is_empty() { short = stem + name[dot..] }
   }
 
-  // The beginning of "..notes" may be a directory.
   if short.trim_end_chars(dot_or_space).is_empty() { none } else { short }
 }

@@ -62,12 +62,12 @@ test shorten {
   "holiday.jpeg", 0            => none
   "backup.tar.gz", 8           => "backu.gz"
   "README", 4                  => "READ"
-  ".profile", 5                => ".prof"
+  ".profile", 5                => "_prof"
   ".profile.old", 5            => "..old"
   "notes.abcdefghijklmno", 18  => "no.abcdefghijklmno"
-  "notes.abcdefghijklmnop", 18 => "notes.abcdefghijkl"
+  "notes.abcdefghijklmnop", 18 => "notes_abcdefghijkl"
   "notes.写写写写写", 18       => "no.写写写写写"
-  "notes.写写写写写a", 18      => "notes.写写写写"
+  "notes.写写写写写a", 18      => "notes_写写写写"
 }
 
 test "a cut never splits a code point" {
@@ -89,7 +89,8 @@ test "a cut that would leave a directory leaves no name" {
   expect shorten(" a.", 2) == none
 }
 
-test "any other cut may end in a dot or a space" {
-  expect shorten("my notes", 3) == "my "
-  expect shorten("a.notes", 2) == "a."
+test "a cut's last dots and spaces are dropped before its other dots are replaced" {
+  expect shorten("my notes", 3) == "my"
+  expect shorten("a.notes", 2) == "a"
+  expect shorten("a. b. . abcdefghijklmnop", 8) == "a_ b"
 }

@@ -65,9 +65,9 @@ test given_name {
   "写真集.txt", 2              => none
   "backup.tar.gz", 8           => "backu.gz"
   "README", 4                  => "READ"
-  ".profile", 5                => ".prof"
+  ".profile", 5                => "_prof"
   "notes.abcdefghijklmno", 18  => "no.abcdefghijklmno"
-  "notes.abcdefghijklmnop", 18 => "notes.abcdefghijkl"
+  "notes.abcdefghijklmnop", 18 => "notes_abcdefghijkl"
   "..notes", 2                 => none
   "", 5                        => none
 }

@@ -439,8 +439,10 @@ test "all content has been delivered by the end of a push, unless it might be a 
 // The plain version of the limit on a file name. It drops a character at a time.
 fn plain_shorten(name: Str, limit: Int?) -> Text? {
   most = limit else return name
+  if name.size <= most { return name }
+
   var kept: Text = name, extension = ""
-  if name.size > most and name.cut_last('.') is (before, some(after)) and not before.is_empty() {
+  if name.cut_last('.') is (before, some(after)) and not before.is_empty() {
     last = ".{after}"
     if last.size <= 16 and name.first_chars(1).size + last.size <= most {
       (kept, extension) = (before, last)
@@ -448,8 +450,10 @@ fn plain_shorten(name: Str, limit: Int?) -> Text? {
   }
 
   while kept.size + extension.size > most { _ = kept.pop() }
-  kept.add(extension)
-  if kept.bytes.all(byte => byte is '.' | ' ') { none } else { kept }
+  if not extension.is_empty() { return kept + extension }
+
+  while kept.ends_with(".") or kept.ends_with(" ") { _ = kept.pop() }
+  if kept.is_empty() { none } else { kept.split('.').list().join("_") }
 }
 
 // The plain version of the limits. It reads the allowed bytes as if there were none, and then looks

@@ -216,7 +216,7 @@ static void test_a_shortened_file_name(void) {
   Connection connection = {.splitter = made.ok};
   push_next(&connection, body_size);
   assert(upload_Splitter_finish(&connection.splitter).kind == upload_NothingOrProblem_ok);
-  assert(!strcmp(connection.shown, "<a>one\r\n--xy</><skipped><c e.t text/plain>three</>"));
+  assert(!strcmp(connection.shown, "<a>one\r\n--xy</><skipped><c e_t text/plain>three</>"));
   upload_drop_Splitter(&connection.splitter);
 }
 
