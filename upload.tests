@@ -38,9 +38,9 @@ fn show(body: Str, chunk_size: Size, max_header_bytes: Size = 100) -> Text {
   shown.replace("\r\n", "~")
 }
 
-fn split(body: Str) -> Text {
-  whole = show(body, 1000)
-  for chunk_size in 1..=12 { expect show(body, chunk_size) == whole }
+fn split(body: Str, max_header_bytes: Size = 100) -> Text {
+  whole = show(body, 1000, max_header_bytes)
+  for chunk_size in 1..=12 { expect show(body, chunk_size, max_header_bytes) == whole }
   whole
 }
 
@@ -141,6 +141,35 @@ test "each part's headers may be as large as the limit, and no larger" {
   chunk_size = each(1, 7, 1000)
   expect show(body, chunk_size, size) == "<a>1</><b>2</>"
   expect show(body, chunk_size, size - 1) == " headers_too_large"
+}
+
+// Sends a field, and then a file that has these header lines too.
+fn split_with_headers(lines: Str) -> Text {
+  split("--xyz~{head("t")}hello~--xyz~{lines}~{head("f; filename=a")}b25l~--xyz--", 200)
+}
+
+test "an encoded part is refused in place of its beginning" {
+  lines = each(
+    "Content-Transfer-Encoding: base64",
+    "content-transfer-encoding:  Quoted-Printable",
+    "Content-Transfer-Encoding: base64~Content-Transfer-Encoding: binary",
+    "Content-Transfer-Encoding: binary~Content-Transfer-Encoding: base64",
+  )
+
+  expect split_with_headers(lines) == "<t>hello</> encoded_part"
+}
+
+test "any other Content-Transfer-Encoding is ignored" {
+  value = each("binary", "8bit", "7bit", "utf-8", "")
+  expect split_with_headers("Content-Transfer-Encoding: {value}") == "<t>hello</><f a>b25l</>"
+}
+
+test "any other problem in an encoded part's headers wins" {
+  start = "--xyz~Content-Transfer-Encoding: base64~"
+  expect split("{start}~b25l~--xyz--") == " bad_disposition"
+  expect split("{start}no colon~{head("a")}b25l~--xyz--") == " bad_header"
+  expect split("{start}{head("a")}b25l~--xyz--", 50) == " headers_too_large"
+  expect split(start) == " incomplete"
 }
 
 test "a splitter that has failed stays failed" {

@@ -86,6 +86,12 @@ test "the byte after the body's limit isn't read" {
   expect split("--xyzq~", Limits { max_body_bytes: 6 }) == " damaged_first_boundary"
 }
 
+test "a part that's encoded is refused for that, even if it's one too many" {
+  head = "Content-Disposition: form-data; name=f; filename=a~Content-Transfer-Encoding: base64"
+  expect split("T hello~--xyz~{head}~~b25l~Z", Limits { max_parts: 1 })
+    == "<t>hello</> encoded_part"
+}
+
 test "the first part too many is refused in place of its beginning" {
   expect split(file_and_field, Limits { max_parts: 2 }) == "<f>hello!</><t>ok</>"
   expect split(file_and_field, Limits { max_parts: 1 }) == "<f>hello!</> too_many_parts"

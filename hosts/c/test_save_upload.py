@@ -155,6 +155,13 @@ class SaveUpload(unittest.TestCase):
         self.assertEqual(self.save(body), (1, "", message))
         self.assertEqual(self.files(), {})
 
+    def test_nothing_is_kept_of_a_form_with_an_encoded_file(self):
+        encoded = part(b"name=f; filename=a.txt\r\nContent-Transfer-Encoding: base64", b"b25l")
+        done = self.save(part(b"name=t", b"hello") + encoded + CLOSING)
+        message = "save_upload: the form has an encoded part, in base64 or quoted-printable\n"
+        self.assertEqual(done, (1, "t = hello\n", message))
+        self.assertEqual(self.files(), {})
+
     def test_a_read_that_fails_keeps_nothing(self):
         # With the writer still open, a pipe that doesn't block fails the read after the body.
         reader, writer = os.pipe()
