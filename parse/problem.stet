@@ -13,4 +13,5 @@ pub table Problem        | message: Str {
   file_too_large         | "a file is too large"
   field_too_large        | "a field is too large"
   bad_limit              | "a limit is negative, or a name is listed twice"
+  encoded_part           | "the form has an encoded part, in base64 or quoted-printable"
 }

@@ -368,6 +368,7 @@ table Insert  | text: Str {
   line_break  | "\r\n"
   delimiter   | "\r\n--b"
   name        | "; name=again"
+  encoding    | "\r\nContent-Transfer-Encoding: base64"
 }
 
 fn Damage.apply(self, body: [u8]) -> List<u8> {

@@ -131,3 +131,45 @@ test "a zero byte or a lone CR or LF is refused anywhere" (head: Head, place: u1
     expect headers.read_part(damaged) fails :bad_header
   }
 }
+
+table Encoding     | text: Str          | changes_content: Bool {
+  base64           | "base64"           | true
+  quoted_printable | "quoted-printable" | true
+  binary           | "binary"           | false
+  eight_bit        | "8bit"             | false
+  empty            | ""                 | false
+  longer           | "base64url"        | false
+  shorter          | "quoted"           | false
+}
+
+// Each bit of `capitals` gives the case of one letter.
+data Mark { style: Style, encoding: Encoding, capitals: u16 }
+type Marks = List<Mark> where it.size <= 3
+
+fn Mark.line(self) -> Item {
+  var value = List<u8>()
+  for at, byte in @encoding.text.bytes {
+    value.push(if ((@capitals >> at) & 1) == 1 { byte.upper_ascii() } else { byte })
+  }
+
+  Item { style: @style, name: "Content-Transfer-Encoding", value: value.utf8_lossy() }
+}
+
+test "a part is refused if any header marks it as encoded, and is otherwise the same" (
+  head: Head,
+  marks: Marks,
+) {
+  lines = head.lines(head.parameters())
+  marked = head.write(lines + marks.map(mark => mark.line()))
+  if marks.any(mark => mark.encoding.changes_content) {
+    expect headers.read_part(marked) fails :encoded_part
+  } else {
+    expect headers.read_part(marked) == headers.read_part(head.write(lines))
+  }
+}
+
+test "an encoding never hides another problem" (head: Head, mark: Mark, style: Style) {
+  lines = head.lines(head.parameters()) + [mark.line()]
+  expect headers.read_part(head.write(lines + [Item { ..lines[0], style }])) fails :bad_header
+  expect headers.read_part(head.write(head.lines([]) + [mark.line()])) fails :bad_disposition
+}

@@ -24,7 +24,7 @@ static_assert(upload_Problem_not_form_data == 0 && upload_Problem_bad_content_ty
                 upload_Problem_incomplete == 6 && upload_Problem_damaged_first_boundary == 7 &&
                 upload_Problem_body_too_large == 8 && upload_Problem_too_many_parts == 9 &&
                 upload_Problem_file_too_large == 10 && upload_Problem_field_too_large == 11 &&
-                upload_Problem_bad_limit == 12,
+                upload_Problem_bad_limit == 12 && upload_Problem_encoded_part == 13,
               "a problem's number has changed");
 
 // A server may give its limits by position, so a new one goes at the end.
