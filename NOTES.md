@@ -29,6 +29,7 @@ None.
     same refusals.
 15. A shortened name either ends in the extension that it had or has no dot at all, and never ends
     in a dot or a space.
+16. My server is never given a part that's marked as base64 or quoted-printable.
 
 ## Other rules
 **Boundaries**
@@ -52,8 +53,7 @@ None.
 - During a pause the server keeps the rest of the chunk, and pushes it again to resume.
 
 **Headers**
-- Only `multipart/form-data` is accepted. A nested multipart body is one part's content, and
-  Content-Transfer-Encoding is ignored, so nothing is decoded.
+- Only `multipart/form-data` is accepted. A nested multipart body is one part's content.
 - Each part needs a Content-Disposition of `form-data` with a `name`.
 - A repeated Content-Disposition, Content-Type, `boundary`, `name`, `filename` or `filename*` is
   refused. So is a header with a zero byte or a lone CR or LF, or whose name begins with `--`.

@@ -121,6 +121,10 @@ follows, if that's at most 16 bytes and the dot isn't the first character.
 A cut never gives a file a new extension, but two long names may become the same.
 
 ## Other limits
+- Nothing is decoded. A field or file that has any Content-Transfer-Encoding header of `base64` or
+  `quoted-printable`, in any letter case and with any blanks around it, has the form refused with
+  `upload_Problem_encoded_part`, in place of its `part_begin`. Any other problem in that part's
+  headers wins over it, and it wins over `too_many_parts`. Other values are ignored.
 - The first place where a body has `--` and its boundary string must be its first boundary, or the
   form is refused with `upload_Problem_damaged_first_boundary`. That keeps a byte order mark or a
   lone LF from losing the first part. It also refuses a valid body whose opening text quotes its own
@@ -201,6 +205,7 @@ and the problem that's given to `describe`. A bad one aborts the process, outsid
 ## What's only tested
 - Reading the boundary, the names and the types from headers, and which headers are refused. The
   tests have generated headers (tests/part_headers.tests), and forms that curl, Go and Node sent.
+  That includes finding the header that marks a part as encoded.
 - That a good file name is kept, and which characters are replaced.
 - That a real callback gets what the proofs say. Generated forms, whole, cut and damaged, are
   compared with what was sent, and with a plain version (tests/model.tests).

@@ -40,13 +40,13 @@ pub fn read_boundary(content_type: [u8]) -> List<u8> {
 // Reads a part's header lines, which are separated by CR LF.
 pub fn read_part(lines: [u8]) -> Part {
   claim if succeeds and result.file_name is some(name) { file_name.is_bare(name) }
-  claim if fails problem { problem is :bad_header | :bad_disposition }
+  claim if fails problem { problem is :bad_header | :bad_disposition | :encoded_part }
   claim never panics
   claim terminates
 
   // A line that begins with a blank continues the one above.
   unfolded = lines.replace("\r\n ", " ").replace("\r\n\t", "\t")
-  var disposition: [u8]? = none, content_type: List<u8>? = none
+  var disposition: [u8]? = none, content_type: List<u8>? = none, is_encoded = false
   for line in unfolded.split_bytes("\r\n") {
     if line.is_empty() { continue }
     (name, value) = read_line(line) else fail Problem.bad_header
@@ -56,6 +56,8 @@ pub fn read_part(lines: [u8]) -> Part {
     } else if name.equals_no_case_ascii("content-type") {
       if content_type is not none { fail Problem.bad_header }
       content_type = copy value
+    } else if name.equals_no_case_ascii("content-transfer-encoding") and changes_content(value) {
+      is_encoded = true
     }
   }
 
@@ -64,12 +66,22 @@ pub fn read_part(lines: [u8]) -> Part {
   all = parameters.parse(header, ["name", "filename", "filename*"])
     else fail Problem.bad_disposition
 
+  field_name = parameters.find(all, "name") else fail Problem.bad_disposition
+
+  // Nothing is decoded, so the server would take the encoded text for the content. This comes last,
+  // since any other problem wins over it.
+  if is_encoded { fail Problem.encoded_part }
+
   Part {
-    name: copy (parameters.find(all, "name") else fail Problem.bad_disposition),
+    name: copy field_name,
     is_file: all.any(each => each.name.cut('*').0.equals_no_case_ascii("filename")),
     file_name: read_file_name(all),
     content_type,
   }
+}
+
+fn changes_content(encoding: [u8]) -> Bool {
+  encoding.equals_no_case_ascii("base64") or encoding.equals_no_case_ascii("quoted-printable")
 }
 
 // Other programs would end a line at a lone CR or LF, and C would end a name at a zero byte.
