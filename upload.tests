@@ -172,6 +172,13 @@ test "any other problem in an encoded part's headers wins" {
   expect split(start) == " incomplete"
 }
 
+test "a nested form is one part's content, in a field or a file" {
+  nested = "--C~Content-Disposition: attachment; filename=a.txt~~hello~--C--"
+  field = "Content-Type: Multipart/Mixed; boundary=C~{head("f")}{nested}"
+  file = "Content-Type: multipart/related~{head("g; filename=page.mht")}hello"
+  expect split("--xyz~{field}~--xyz~{file}~--xyz--", 200) == "<f>{nested}</><g page.mht>hello</>"
+}
+
 test "a splitter that has failed stays failed" {
   var splitter = Splitter.new(content_type), shown = ""
   for chunk in ["--xyz !", "", crlf("~{head("a")}~--xyz--")] {

@@ -1,6 +1,7 @@
 """Runs the small caller, whose path is in SAVE_UPLOAD."""
 
 import fcntl
+import itertools
 import os
 import pathlib
 import random
@@ -26,6 +27,11 @@ def file(name, content):
     return part(b'name="f"; filename="%s"' % name, content)
 
 
+def typed(parameters, content_type, content):
+    return part(b"%s\r\nContent-Type: %s" % (parameters, content_type), content)
+
+
+NESTED = "save_upload: a field has nested parts, which aren't saved\n"
 TWO_FILES = file(b"a.txt", b"one") + file(b"b.txt", b"two")
 FILE_AND_FIELD = file(b"a.txt", b"hello!") + part(b'name="t"', b"ok") + CLOSING
 
@@ -48,16 +54,21 @@ class SaveUpload(unittest.TestCase):
         done = subprocess.run(command, input=body, capture_output=True, timeout=60, **options)
         return done.returncode, done.stdout.decode(), done.stderr.decode()
 
-    def start(self, body):
+    def save_bytewise(self, body, limits=""):
+        run = self.start(body, limits, is_bytewise=True)
+        printed, errors = run.communicate(timeout=60)
+        return run.returncode, printed.decode(), errors.decode()
+
+    def start(self, body, limits="", is_bytewise=False):
         """Starts a run, and returns once it has dealt with `body` and is waiting for more."""
-        command = [os.environ["SAVE_UPLOAD"], self.folder, CONTENT_TYPE]
+        command = [os.environ["SAVE_UPLOAD"], *shlex.split(limits), self.folder, CONTENT_TYPE]
         pipe = subprocess.PIPE
         run = subprocess.Popen(command, stdin=pipe, stdout=pipe, stderr=pipe)
         self.addCleanup(run.__exit__, None, None, None)
         self.addCleanup(run.kill)
 
         # It only reads again after a push, so the last byte is sent by itself.
-        for piece in [body[:-1], body[-1:]]:
+        for piece in [bytes([byte]) for byte in body] if is_bytewise else [body[:-1], body[-1:]]:
             run.stdin.write(piece)
             run.stdin.flush()
             deadline = time.monotonic() + 60
@@ -121,6 +132,17 @@ class SaveUpload(unittest.TestCase):
             self.assertEqual((code, errors.count("\n")), (1 if lost else 0, len(lost)), heads)
             for name in saved:
                 (self.folder / name).unlink()
+
+    def test_a_field_with_nested_parts_is_skipped_and_reported(self):
+        body = typed(b"name=f", b"Multipart/Mixed; boundary=C", b"hello")
+        body += typed(b"name=g; filename=page.mht", b"multipart/related", b"hello") + CLOSING
+        ways = [self.save, self.save_bytewise]
+        for save, limits in itertools.product(ways, ["", "--max-field 0"]):
+            with self.subTest(save=save.__name__, limits=limits):
+                done, files = save(body, limits=limits), self.files()
+                (self.folder / "1-page.mht").unlink(missing_ok=True)
+                self.assertEqual(done, (1, "saved 1-page.mht\n", NESTED))
+                self.assertEqual(files, {"1-page.mht": b"hello"})
 
     def test_a_file_is_whole_after_several_pauses(self):
         content = random.Random(1).randbytes(20 << 20).replace(b"\0", b"\r\n--xyz-!")
