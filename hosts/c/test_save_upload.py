@@ -144,6 +144,32 @@ class SaveUpload(unittest.TestCase):
                 self.assertEqual(done, (1, "saved 1-page.mht\n", NESTED))
                 self.assertEqual(files, {"1-page.mht": b"hello"})
 
+    def test_a_part_of_any_type_is_saved_printed_or_reported(self):
+        draw = random.Random(4)
+        nested = [b"multipart/mixed; boundary=C", b"multipart/form-data", b"multipart/"]
+        others = [b"", b"text/plain", b"multipart", b"multiparts/a", b"a/b; c=multipart/mixed"]
+        for _ in range(200):
+            body, printed, reported, files = b"", "", "", {}
+            for n in range(draw.randrange(5)):
+                kind, content = draw.choice(nested + others), draw.choice([b"", b"x" * 70_000])
+                cased = bytes(map(draw.choice, zip(kind, kind.upper())))
+                content_type = draw.choice([b"", b"\t", b"\r\n "]) + cased
+                is_file = draw.choice([False, True])
+                body += typed(b"name=n%d" % n + b"; filename=a" * is_file, content_type, content)
+                if is_file:
+                    files[f"{len(files) + 1}-a"] = content
+                elif kind in nested:
+                    reported += NESTED
+                else:
+                    printed += f"n{n} = {content.decode()}\n"
+
+            printed += "".join(f"saved {name}\n" for name in files)
+            done, heads = self.save(body + CLOSING), body.replace(b"x" * 70_000, b"x")
+            self.assertEqual((done[0], done[2]), (1 if reported else 0, reported), heads)
+            self.assertTrue(done[1] == printed and self.files() == files, heads)
+            for name in files:
+                (self.folder / name).unlink()
+
     def test_a_file_is_whole_after_several_pauses(self):
         content = random.Random(1).randbytes(20 << 20).replace(b"\0", b"\r\n--xyz-!")
         self.assertEqual(self.save(file(b"big", content) + CLOSING), (0, "saved 1-big\n", ""))
