@@ -100,8 +100,11 @@ None.
   and no `saved` line is printed.
 - A kill may leave working files, which don't hinder a later run. A kill while an accepted form's
   files are being named leaves only some of them saved.
-- It exits with 1 if the form was refused or incomplete or a file wasn't saved, and 2 for bad
-  arguments. Those include a bad or missing value, an unknown option and a limit that's given twice.
+- A nested field is skipped at its beginning, so it's reported even if it's empty, and is never too
+  large.
+- It exits with 1 if the form was refused or incomplete, a file wasn't saved or a field was nested,
+  and 2 for bad arguments. Those include a bad or missing value, an unknown option and a limit
+  that's given twice.
 - Its last two arguments are always the folder and the Content-Type, even if they begin with `--`.
 - A form over a limit is refused like any other. A file with no name is skipped at its first
   content, so it's only too large for a limit of 0.

@@ -23,6 +23,10 @@ They don't hinder a later run, and you can delete them when no run is using the 
 file system has to have hard links. Each file is synced to disk before it's named, which took about
 a millisecond for a small one.
 
+It skips a field whose type begins with `multipart/`, in any letter case, since that may hold files.
+It prints nothing for that field, reports it as `nested` on standard error, handles the rest of the
+form as usual, and exits with 1. A file of such a type is saved.
+
 Before its folder it takes, in any order, `--max-body N`, `--max-parts N`, `--max-file N`,
 `--max-field N`, and any number of `--max-named NAME=N`, split at the last `=`. N is decimal digits,
 up to 2^63 - 1. They set the limits that are [described below](#set-limits). It always shortens a
@@ -56,6 +60,9 @@ What the server has to do:
 - Treat a file name as a suggestion. It has no directory, but it may be already taken, or special,
   as `.htaccess` and Windows' `NUL` are. It may be very long, unless you
   [limit it](#shorten-file-names). A file may have content and no usable name.
+- Look out for nested files. `curl -F f=@a.txt,b.txt` sends both files inside one field of type
+  `multipart/mixed`, and the library doesn't split that. So check whether a field's `content_type`
+  begins with `multipart/`, in any letter case, or its files will be taken for text.
 - Set limits, if it wants any. With `new`, a body may be of any size and have any number of parts.
 - Use a splitter on one thread at a time, and never from its own callback. Splitters share nothing.
 

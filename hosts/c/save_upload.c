@@ -16,6 +16,7 @@
 #include <stdio.h>
 #include <stdlib.h>
 #include <string.h>
+#include <strings.h>
 #include <sys/random.h>
 #include <unistd.h>
 
@@ -80,6 +81,12 @@ static void discard_file(Request *request) {
   remove_working_files(request, request->whole_count);
 }
 
+static upload_Reply give_up_on_part(Request *request, const char *reason) {
+  fprintf(stderr, "save_upload: %s\n", reason);
+  request->has_failed = true;
+  return upload_Reply_skip;
+}
+
 static upload_Reply give_up_on_file(Request *request) {
   report_errno(request, request->file_name);
   discard_file(request);
@@ -100,7 +107,18 @@ static upload_Reply begin_file(Request *request, upload_Text name) {
   return upload_Reply_proceed;
 }
 
+// Whether a part's content is itself made of parts, as when curl sends several files in one field.
+static bool is_nested(const upload_Part *part) {
+  const char prefix[] = "multipart/";
+  if (!part->content_type.is_some || part->content_type.value.size < strlen(prefix)) return false;
+  return !strncasecmp((const char *)part->content_type.value.data, prefix, strlen(prefix));
+}
+
 static upload_Reply begin_part(Request *request, const upload_Part *part) {
+  if (!part->is_file && is_nested(part)) {
+    return give_up_on_part(request, "a field has nested parts, which aren't saved");
+  }
+
   request->is_in_field = !part->is_file;
   if (part->file_name.is_some) return begin_file(request, part->file_name.value);
   if (!part->is_file) printf("%.*s = ", (int)part->name.size, (const char *)part->name.data);
@@ -114,11 +132,7 @@ static upload_Reply write_content(Request *request, upload_Bytes bytes) {
   }
 
   // A browser sends a file with no name if none was chosen, so it's only a loss if it has content.
-  if (!request->file) {
-    fputs("save_upload: a file has no usable name\n", stderr);
-    request->has_failed = true;
-    return upload_Reply_skip;
-  }
+  if (!request->file) return give_up_on_part(request, "a file has no usable name");
 
   if (fwrite(bytes.data, bytes.size, 1, request->file) != 1) return give_up_on_file(request);
   request->unsynced_bytes += bytes.size;
