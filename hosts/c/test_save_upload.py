@@ -89,6 +89,23 @@ class SaveUpload(unittest.TestCase):
         self.assertEqual(self.save(body + CLOSING), (0, "title = Hi\nsaved 1-a.txt\n", ""))
         self.assertEqual(self.files(), {"1-a.txt": b"\0\r\n--xy"})
 
+    def test_a_field_takes_one_line(self):
+        fields = {
+            "t": "x\nsaved 1-b",
+            "saved 1-b": "\x1b[2J",
+            "path": "C:\\new\r\n\0\x7f",
+            "café": "a = é",
+        }
+        lines = [
+            r"t = x\x0asaved 1-b",
+            r"saved\x201-b = \x1b[2J",
+            r"path = C:\x5cnew\x0d\x0a\x00\x7f",
+            "café = a = é",
+        ]
+        body = b"".join(part(f'name="{name}"'.encode(), fields[name].encode()) for name in fields)
+        for save in [self.save, self.save_bytewise]:
+            self.assertEqual(save(body + CLOSING), (0, "\n".join(lines) + "\n", ""))
+
     def test_a_file_with_no_usable_name_is_reported(self):
         body = file(b"...", b"one") + file(b"b", b"two") + CLOSING
         message = "save_upload: a file has no usable name\n"
