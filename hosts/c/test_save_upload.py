@@ -14,6 +14,7 @@ import tempfile
 import termios
 import time
 import unittest
+import urllib.parse
 
 CONTENT_TYPE = "multipart/form-data; boundary=xyz"
 CLOSING = b"--xyz--\r\n"
@@ -36,6 +37,10 @@ TWO_FILES = file(b"a.txt", b"one") + file(b"b.txt", b"two")
 FILE_AND_FIELD = file(b"a.txt", b"hello!") + part(b'name="t"', b"ok") + CLOSING
 
 
+def unescape(text):
+    return re.sub(rb"\\x([0-9a-f]{2})", lambda found: bytes.fromhex(found[1].decode()), text)
+
+
 def limit_file_size(size):
     signal.signal(signal.SIGXFSZ, signal.SIG_IGN)
     resource.setrlimit(resource.RLIMIT_FSIZE, (size, size))
@@ -53,6 +58,16 @@ class SaveUpload(unittest.TestCase):
         command = [os.environ["SAVE_UPLOAD"], *shlex.split(limits), self.folder, content_type]
         done = subprocess.run(command, input=body, capture_output=True, timeout=60, **options)
         return done.returncode, done.stdout.decode(), done.stderr.decode()
+
+    def printed_lines(self, body):
+        """Returns the lines of standard output, as bytes."""
+        command = [os.environ["SAVE_UPLOAD"], self.folder, CONTENT_TYPE]
+        done = subprocess.run(command, input=body, capture_output=True, timeout=60)
+        return done.stdout.splitlines()
+
+    def assert_saved_lines_are_true(self, lines):
+        said = [line.removeprefix(b"saved ") for line in lines if re.match(rb"saved \d", line)]
+        self.assertEqual(sorted(said), sorted(map(os.fsencode, self.files())))
 
     def save_bytewise(self, body, limits=""):
         run = self.start(body, limits, is_bytewise=True)
@@ -105,6 +120,37 @@ class SaveUpload(unittest.TestCase):
         body = b"".join(part(f'name="{name}"'.encode(), fields[name].encode()) for name in fields)
         for save in [self.save, self.save_bytewise]:
             self.assertEqual(save(body + CLOSING), (0, "\n".join(lines) + "\n", ""))
+
+    def test_no_client_can_forge_a_line_and_each_field_reads_back(self):
+        draw = random.Random(5)
+        in_header = bytes(byte for byte in range(256) if byte not in b"\0\r\n")
+        pieces = [b"saved", b" ", b"1-b", b"saved 1-b", b" = ", b"\\", b"\\x0a", b"%s", in_header]
+        text = lambda choices: b"".join(draw.choices(choices, k=draw.randrange(4)))
+        for _ in range(300):
+            body, fields = b"", []
+            for _ in range(draw.randrange(5)):
+                name, value = text(pieces), text(pieces + [b"\0", b"\r", b"\n", b"\r\n--xy"])
+                if draw.randrange(3) == 0:
+                    encoded = urllib.parse.quote_from_bytes(value + b"a").encode()
+                    body += part(b"name=f; filename*=utf-8''" + encoded, b"one")
+                else:
+                    body += part(b'name="%s"' % re.sub(rb'["\\]', rb"\\\g<0>", name), value)
+                    fields.append((name, value))
+
+            cut = body[: draw.randint(0, len(body))]
+            self.assert_saved_lines_are_true(self.printed_lines(cut))
+            lines = self.printed_lines(body + CLOSING)
+            self.assert_saved_lines_are_true(lines)
+            self.assertEqual(len(lines), len(fields) + len(self.files()), lines)
+            for line, field in zip(lines, fields):
+                name, value = line.split(b" = ", 1)
+                self.assertEqual((unescape(name), unescape(value)), field)
+
+                # A byte is escaped if it has to be, and only then.
+                self.assertRegex(name, rb"^([!-[\]-~\x80-\xff]|\\x([01][0-9a-f]|20|5c|7f))*\Z")
+                self.assertRegex(value, rb"^([ -[\]-~\x80-\xff]|\\x([01][0-9a-f]|5c|7f))*\Z")
+            for name in self.files():
+                (self.folder / name).unlink()
 
     def test_a_file_with_no_usable_name_is_reported(self):
         body = file(b"...", b"one") + file(b"b", b"two") + CLOSING
