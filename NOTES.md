@@ -30,6 +30,8 @@ None.
 15. A shortened name either ends in the extension that it had or has no dot at all, and never ends
     in a dot or a space.
 16. My server is never given a part that's marked as base64 or quoted-printable.
+17. Whatever a client sends, a line of the small caller's output that begins with `saved`, a space
+    and a digit names a file that it saved.
 
 ## Other rules
 **Boundaries**

@@ -17,6 +17,10 @@ printf '%s\r\n' '--xyz' 'Content-Disposition: form-data; name="title"' '' 'Holid
 ```
 That prints `title = Holiday` and `saved 1-notes.txt`.
 
+A field takes one line, `NAME = VALUE`. In both name and value, each byte below 32, the byte 127 and
+the backslash are printed as `\x` and two lower-case hex digits. So is a space in the name. All
+other bytes are printed as they are.
+
 This small caller gives a file its `N-name` only once the whole form is accepted. Until then it
 keeps working files in the same folder, whose names begin with `.partial.`. A kill may leave some.
 They don't hinder a later run, and you can delete them when no run is using the folder. The folder's

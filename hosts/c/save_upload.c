@@ -107,6 +107,27 @@ static upload_Reply begin_file(Request *request, upload_Text name) {
   return upload_Reply_proceed;
 }
 
+// A space in a name could make its line begin as a `saved` line does.
+static bool needs_escape(uint8_t byte, bool is_name) {
+  return byte < 32 || byte == 127 || byte == '\\' || (is_name && byte == ' ');
+}
+
+// Prints what the client sent, so that it can't end its line or control a terminal.
+static void print_escaped(upload_Bytes bytes, bool is_name) {
+  const char *digits = "0123456789abcdef";
+  for (size_t at = 0; at < bytes.size; at++) {
+    uint8_t byte = bytes.data[at];
+    if (needs_escape(byte, is_name)) {
+      putchar_unlocked('\\');
+      putchar_unlocked('x');
+      putchar_unlocked(digits[byte / 16]);
+      putchar_unlocked(digits[byte % 16]);
+    } else {
+      putchar_unlocked(byte);
+    }
+  }
+}
+
 // Whether a part's content is itself made of parts, as when curl sends several files in one field.
 static bool is_nested(const upload_Part *part) {
   const char prefix[] = "multipart/";
@@ -121,13 +142,17 @@ static upload_Reply begin_part(Request *request, const upload_Part *part) {
 
   request->is_in_field = !part->is_file;
   if (part->file_name.is_some) return begin_file(request, part->file_name.value);
-  if (!part->is_file) printf("%.*s = ", (int)part->name.size, (const char *)part->name.data);
+  if (!part->is_file) {
+    print_escaped((upload_Bytes){part->name.data, part->name.size}, true);
+    fputs(" = ", stdout);
+  }
+
   return upload_Reply_proceed;
 }
 
 static upload_Reply write_content(Request *request, upload_Bytes bytes) {
   if (request->is_in_field) {
-    fwrite(bytes.data, 1, bytes.size, stdout);
+    print_escaped(bytes, false);
     return upload_Reply_proceed;
   }
 

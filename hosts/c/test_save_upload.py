@@ -121,6 +121,10 @@ class SaveUpload(unittest.TestCase):
         for save in [self.save, self.save_bytewise]:
             self.assertEqual(save(body + CLOSING), (0, "\n".join(lines) + "\n", ""))
 
+    def test_a_long_field_is_printed_whole(self):
+        done = self.save(part(b"name=t", b"a\n" * 100_000) + CLOSING)
+        self.assertTrue(done == (0, "t = " + r"a\x0a" * 100_000 + "\n", ""))
+
     def test_no_client_can_forge_a_line_and_each_field_reads_back(self):
         draw = random.Random(5)
         in_header = bytes(byte for byte in range(256) if byte not in b"\0\r\n")
