@@ -59,10 +59,11 @@ class SaveUpload(unittest.TestCase):
         done = subprocess.run(command, input=body, capture_output=True, timeout=60, **options)
         return done.returncode, done.stdout.decode(), done.stderr.decode()
 
-    def printed_lines(self, body):
+    def printed_lines(self, body, stderr=subprocess.DEVNULL):
         """Returns the lines of standard output, as bytes."""
         command = [os.environ["SAVE_UPLOAD"], self.folder, CONTENT_TYPE]
-        done = subprocess.run(command, input=body, capture_output=True, timeout=60)
+        pipe = subprocess.PIPE
+        done = subprocess.run(command, input=body, stdout=pipe, stderr=stderr, timeout=60)
         return done.stdout.splitlines()
 
     def assert_saved_lines_are_true(self, lines):
@@ -155,6 +156,22 @@ class SaveUpload(unittest.TestCase):
                 self.assertRegex(value, rb"^([ -[\]-~\x80-\xff]|\\x([01][0-9a-f]|5c|7f))*\Z")
             for name in self.files():
                 (self.folder / name).unlink()
+
+    def test_no_report_splits_a_field_in_a_log_of_both_streams(self):
+        # The value is longer than any buffer, and one of the shifts ends a buffer before `saved`.
+        (self.folder / "1-taken").touch()
+        for shift, ending in itertools.product(range(9), [
+            file(b"..", b"one") + CLOSING,
+            typed(b"name=f", b"multipart/mixed", b"one") + CLOSING,
+            file(b"taken", b"one") + CLOSING,
+            b"--xyz two",
+            b"--xyz\r\n",
+        ]):
+            with self.subTest(shift=shift, ending=ending):
+                value = b"a" * shift + b"saved 1-b" * 20_000
+                lines = self.printed_lines(part(b"name=t", value) + ending, subprocess.STDOUT)
+                self.assertEqual([line[:9] for line in lines if re.match(rb"saved \d", line)], [])
+                self.assertTrue(lines[0].startswith(b"t = " + value))
 
     def test_a_file_with_no_usable_name_is_reported(self):
         body = file(b"...", b"one") + file(b"b", b"two") + CLOSING
