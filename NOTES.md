@@ -98,6 +98,8 @@ None.
 - Fields are printed as they arrive. Files get their names only once the whole form is accepted,
   and the `saved` lines come then, in the form's order. If one can't be saved, that's reported, and
   the others are saved.
+- If its two streams go to one file, a report comes after all that was printed before it. A field
+  that a refusal cuts off has no line break.
 - After a refused or incomplete form, or a failed read of the body, the folder is as it was before,
   and no `saved` line is printed.
 - A kill may leave working files, which don't hinder a later run. A kill while an accepted form's

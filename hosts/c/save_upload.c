@@ -18,6 +18,7 @@
 #include <string.h>
 #include <strings.h>
 #include <sys/random.h>
+#include <sys/stat.h>
 #include <unistd.h>
 
 // How far the upload may get ahead of the disk.
@@ -37,15 +38,27 @@ typedef struct {
   bool has_failed;
 } Request;
 
+static bool is_same_file(int first, int second) {
+  struct stat a, b;
+  return !fstat(first, &a) && !fstat(second, &b) && a.st_dev == b.st_dev && a.st_ino == b.st_ino;
+}
+
+// Marks the run as failed, and returns the stream to say why on. In a log of both streams, a report
+// mustn't overtake the end of a field, which would then be a line that the client chose.
+static FILE *begin_report(Request *request) {
+  if (is_same_file(STDOUT_FILENO, STDERR_FILENO)) fflush(stdout);
+  request->has_failed = true;
+  return stderr;
+}
+
 static void report(Request *request, upload_Problem problem) {
   upload_Str message = upload_describe(problem);
-  fprintf(stderr, "save_upload: %.*s\n", (int)message.size, message.data);
-  request->has_failed = true;
+  fprintf(begin_report(request), "save_upload: %.*s\n", (int)message.size, message.data);
 }
 
 static void report_errno(Request *request, const char *what) {
-  fprintf(stderr, "save_upload: %s: %s\n", what, strerror(errno));
-  request->has_failed = true;
+  const char *reason = strerror(errno);
+  fprintf(begin_report(request), "save_upload: %s: %s\n", what, reason);
 }
 
 typedef struct { char text[64]; } WorkingName;
@@ -82,8 +95,7 @@ static void discard_file(Request *request) {
 }
 
 static upload_Reply give_up_on_part(Request *request, const char *reason) {
-  fprintf(stderr, "save_upload: %s\n", reason);
-  request->has_failed = true;
+  fprintf(begin_report(request), "save_upload: %s\n", reason);
   return upload_Reply_skip;
 }
 
