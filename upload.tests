@@ -118,6 +118,24 @@ test "all that was held back of a long boundary comes out" {
   expect shown == "<a>{held}two</>"
 }
 
+test "a boundary string may have 256 bytes, with or without quotes" {
+  (boundary, quote) = ("x".repeat(256), each("", `"`))
+  var splitter = Splitter.new("multipart/form-data; boundary={quote}{boundary}{quote}"), shown = ""
+  body = crlf("--{boundary}~{head("a")}hello~--{boundary}--")
+  for chunk in body.bytes.chunks(each(1, 1000)) {
+    _ = splitter.push(chunk, event => record(edit shown, event, :proceed))
+  }
+
+  splitter.finish()
+  expect shown == "<a>hello</>"
+}
+
+test "a longer boundary string is refused before any body" {
+  (boundary, quote) = ("x".repeat(each(257, 65_536)), each("", `"`))
+  header = "multipart/form-data; boundary={quote}{boundary}{quote}"
+  expect Splitter.new(header) fails :bad_content_type
+}
+
 test "text after a boundary is refused" {
   expect split("--xyz~{head("a")}one~--xyz two~--xyz--") == "<a>one bad_boundary_line"
   expect split("--xyz~{head("a")}one~--xyz \rtwo~--xyz--") == "<a>one bad_boundary_line"

@@ -234,3 +234,9 @@ test "a bad Content-Type doesn't hide a bad limit" {
   expect Splitter.with_limits("text/plain", 100, Limits { max_body_bytes: -1 }) fails :bad_limit
   expect Splitter.with_limits("text/plain", 100, Limits { max_body_bytes: 0 }) fails :not_form_data
 }
+
+test "a boundary string that's too long doesn't hide a bad limit" {
+  header = "multipart/form-data; boundary={"x".repeat(257)}"
+  expect Splitter.with_limits(header, 100, Limits { max_parts: -1 }) fails :bad_limit
+  expect Splitter.with_limits(header, 100, Limits { max_parts: 0 }) fails :bad_content_type
+}

@@ -382,6 +382,14 @@ class SaveUpload(unittest.TestCase):
         message = "save_upload: a part's headers are larger than max_header_bytes\n"
         self.assertEqual(self.save(file(b"a" * 20_000, b"") + CLOSING), (1, "", message))
 
+    def test_a_boundary_string_may_have_256_bytes_and_no_more(self):
+        message = "the request's Content-Type is malformed, or has no usable boundary"
+        refused = (1, "", f"save_upload: {message}\n")
+        for size, wanted in [(256, (0, "t = hello\n", "")), (257, refused), (65_536, refused)]:
+            with self.subTest(size=size):
+                body = (part(b"name=t", b"hello") + CLOSING).replace(b"xyz", b"x" * size)
+                self.assertEqual(self.save(body, CONTENT_TYPE.replace("xyz", "x" * size)), wanted)
+
     def test_a_form_within_its_limits_is_saved(self):
         most = 2**63 - 1
         for limits in [
