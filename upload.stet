@@ -74,6 +74,10 @@ pub type Splitter {
   receipt: ProofOnly<Receipt> = proof_only(Receipt {}),
 }
   claim @header_bytes.size <= @max_header_bytes
+  // A client can't take the server's memory with its boundary string. These allow for one of 256
+  // bytes, with the line break and dashes before it, and one byte after it.
+  claim @scanner.delimiter.size <= 260 and @scanner.held.size <= 261
+  claim if @opening is some(search) { search.pattern.size <= 258 }
 
 spec fn Splitter.is_closed(self) -> Bool { @state is :closing_line | :epilogue }
 

@@ -206,6 +206,31 @@ static double run_names(size_t size, upload_Bytes field) {
   return print_speed(title, parts * field.size, start);
 }
 
+// Returns how much memory a request holds before any of its body has come.
+static size_t bytes_held_for(upload_Bytes content_type) {
+  upload_Heap heap = {0};
+  assert(upload_TRY(&heap, upload_Splitter_new(content_type, 100)) == upload_RETURNED);
+  size_t size = heap.size;
+  upload_free_heap(&heap);
+  return size;
+}
+
+// Whatever makes a Content-Type long, the request is either refused or holds little memory.
+static void test_no_content_type_takes_much_memory(void) {
+  const char *formats[] = {
+    "multipart/form-data; boundary=%s", "multipart/form-data; boundary=\"%s\"",
+    "multipart/form-data; boundary=b%s", "multipart/form-data; a=%s; boundary=b"};
+  static char filler[max_chunk_size + 1], text[max_chunk_size + 100];
+  for (int i = 0; i < 16; i++) {
+    for (size_t size = 1; size <= max_chunk_size; size *= 2) {
+      memset(filler, "x \\;"[i / 4], size);
+      filler[size] = 0;
+      sprintf(text, formats[i % 4], filler);
+      assert(bytes_held_for(TEXT(text)) < 16 << 10);
+    }
+  }
+}
+
 static long peak_kilobytes(void) {
   struct rusage usage;
   getrusage(RUSAGE_SELF, &usage);
@@ -231,6 +256,7 @@ int main(void) {
   run_content("the same in 1-byte chunks", long_boundary, TEXT(nearly), 1, 1);
   run_content("a long boundary, and only returns", long_boundary, TEXT("\r"), 64, max_chunk_size);
 
+  test_no_content_type_takes_much_memory();
   test_no_boundary_makes_a_body_slow();
   test_no_boundary_makes_opening_text_slow();
 
