@@ -50,7 +50,7 @@ None.
   `--`, and then with other text, is refused with `bad_boundary_line`.
 - `--BOUNDARY--text` ends the part before the form is refused, so a `part_end` is final only once
   `finish` succeeds.
-- A boundary string may be of any length, but can't be empty or have a CR or LF.
+- A boundary string can't be empty or have a CR or LF.
 - Bytes that were being held back when a body ends early are never delivered.
 - During a pause the server keeps the rest of the chunk, and pushes it again to resume.
 

@@ -132,6 +132,9 @@ follows, if that's at most 16 bytes and the dot isn't the first character.
 A cut never gives a file a new extension, but two long names may become the same.
 
 ## Other limits
+- A boundary string may have up to 256 bytes, counted after its quotes and escapes are taken off.
+  The standard allows 70. With a longer one, `new` and `with_limits` fail at once with
+  `upload_Problem_bad_content_type`, though a bad limit is reported first.
 - Nothing is decoded. A field or file that has any Content-Transfer-Encoding header of `base64` or
   `quoted-printable`, in any letter case and with any blanks around it, has the form refused with
   `upload_Problem_encoded_part`, in place of its `part_begin`. Any other problem in that part's
@@ -187,8 +190,9 @@ These hold whatever the server pushes:
 - Once a `push` fails, nothing more is delivered, and every later `push` and `finish` fails in the
   same way. An `incomplete` from `finish` isn't final: more pushes would carry on with the form.
 - No body makes the library panic or loop forever. How long a push takes is only tested.
-- The library holds back at most five bytes more than the length of the boundary string, and never
-  gathers more than `max_header_bytes` of a part's headers.
+- No splitter has a boundary string of more than 256 bytes. It holds back at most five bytes more
+  than the length of that string, and never gathers more than `max_header_bytes` of a part's
+  headers.
 - No call changes a splitter's limits.
 - `with_limits` refuses a negative limit or a name that's listed twice, and accepts any other
   limits. `new` sets none.
@@ -229,5 +233,7 @@ and the problem that's given to `describe`. A bad one aborts the process, outsid
 - Speed and memory. A 5 GiB file and a set of hostile bodies add less than 4 MiB to the process. On
   one core, with its input in cache, it read about 30 GB/s of a file in 64 KiB chunks, 1.5 million
   small fields a second, and 450 MB/s of content that's all near-boundaries. In 1-byte chunks, a
-  64 KB boundary is about as fast as a usual one. It read opening text that's all near-boundaries at
-  200 to 550 MB/s in 64 KiB chunks, and at about 60 in 1-byte ones, whatever the boundary's size.
+  256-byte boundary is about as fast as a usual one. It read opening text that's all near-boundaries
+  at 200 to 550 MB/s in 64 KiB chunks, and at about 60 in 1-byte ones, whatever the boundary's size.
+  Before its body, a request with no `named` limits holds less than 16 KiB, however long its
+  Content-Type is.

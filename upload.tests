@@ -108,7 +108,7 @@ test "content that has most of a boundary comes out as it went in" {
 }
 
 test "all that was held back of a long boundary comes out" {
-  boundary = "b".repeat(300)
+  boundary = "b".repeat(256)
   held = crlf("one~--{boundary}-")
   var splitter = Splitter.new("multipart/form-data; boundary={boundary}"), shown = ""
   for chunk in [crlf("--{boundary}~{head("a")}{held}"), crlf("two~--{boundary}--")] {

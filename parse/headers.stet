@@ -19,15 +19,19 @@ pub data Part {
   content_type: List<u8>?,
 }
 
+// A splitter keeps about ten times its boundary's size. The standard allows 70.
+const max_boundary_bytes = 256
+
 // Returns the boundary string from the value of a request's Content-Type header.
 pub fn read_boundary(content_type: [u8]) -> List<u8> {
-  claim if succeeds { not result.has('\r') }
+  claim if succeeds { not result.has('\r') and result.size <= max_boundary_bytes }
   claim never panics
   claim terminates
 
   if not parameters.has_kind(content_type, "multipart/form-data") { fail Problem.not_form_data }
   all = parameters.parse(content_type, ["boundary"]) else fail Problem.bad_content_type
   boundary = parameters.find(all, "boundary") else fail Problem.bad_content_type
+  if boundary.size > max_boundary_bytes { fail Problem.bad_content_type }
 
   // A boundary has to fit on one line, or two of them could overlap.
   if boundary.is_empty() or boundary.has('\r') or boundary.has('\n') {

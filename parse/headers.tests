@@ -3,15 +3,22 @@ test "the boundary is read from a Content-Type" {
   expect read_boundary(`Multipart/Form-Data ;charset=utf-8; BOUNDARY="a; B"`) == "a; B".bytes
 }
 
-test "a boundary of any length reads back the same, unless it has a CR or LF" (piece: List<u8>) {
-  boundary = concat([each("", " "), piece, each("", " ", "b".repeat(5000))])
+test "a boundary reads back the same, unless it's too long or has a CR or LF" (piece: List<u8>) {
+  boundary = concat([each("", " "), piece, each("", " ", "b".repeat(250), "b".repeat(5000))])
   escaped = boundary.replace(`\`, `\\`).replace(`"`, `\"`)
   header = concat([`multipart/form-data; boundary="`, escaped, `"`])
-  if boundary.is_empty() or boundary.has('\r') or boundary.has('\n') {
+  if boundary.size is not 1..=256 or boundary.has('\r') or boundary.has('\n') {
     expect read_boundary(header) fails :bad_content_type
   } else {
     expect read_boundary(header) == boundary
   }
+}
+
+test "a boundary's size is counted in bytes, without its quotes and escapes" {
+  (written, meant) = each((`\"\\`, `"\`), ("é", "é"))
+  start = `multipart/form-data; boundary="` + written.repeat(128)
+  expect read_boundary(start + `" `) == meant.repeat(128).bytes
+  expect read_boundary(start + `x"`) fails :bad_content_type
 }
 
 test "another media type is refused" {

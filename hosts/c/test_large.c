@@ -97,7 +97,7 @@ static double run_delimiters(const char *after, size_t boundary_size, size_t chu
 // does with a usual boundary and the smallest chunks.
 static void test_no_boundary_makes_a_body_slow(void) {
   const char *afters[] = {"!", "-!", "\r\n" HEAD "\r\n\r\nv", " \t\r\n" HEAD "\r\n\r\nv"};
-  size_t boundary_sizes[] = {2000, 64000}, chunk_sizes[] = {1, 3, max_chunk_size};
+  size_t boundary_sizes[] = {128, 256}, chunk_sizes[] = {1, 3, max_chunk_size};
   for (int i = 0; i < 4; i++) {
     double usual_speed = run_delimiters(afters[i], 70, 1);
     for (int j = 0; j < 2; j++) {
@@ -141,7 +141,7 @@ static double run_opening(const char *unit, const char *between, size_t boundary
 
 static void test_no_boundary_makes_opening_text_slow(void) {
   const char *units[] = {"-", "a--", "b"}, *betweens[] = {"", "?", "\r\n"};
-  size_t boundary_sizes[] = {2002, 64000}, chunk_sizes[] = {1, 3, max_chunk_size};
+  size_t boundary_sizes[] = {253, 255}, chunk_sizes[] = {1, 3, max_chunk_size};
   for (int i = 0; i < 9; i++) {
     const char *unit = units[i / 3], *between = betweens[i % 3];
     double usual_speed = run_opening(unit, between, 70, 1);
@@ -249,8 +249,8 @@ int main(void) {
   run_content("nearly boundaries", BOUNDARY, TEXT("\r\n--" BOUNDARY "-!"), 128, max_chunk_size);
   run_content("nearly boundaries, a short one", "b", TEXT("\r\n--b!"), 64, max_chunk_size);
 
-  static char long_boundary[8001], nearly[8010];
-  memset(long_boundary, '-', 8000);
+  static char long_boundary[257], nearly[266];
+  memset(long_boundary, '-', 256);
   sprintf(nearly, "\r\n-%s", long_boundary);
   run_content("nearly boundaries, a long one", long_boundary, TEXT(nearly), 64, max_chunk_size);
   run_content("the same in 1-byte chunks", long_boundary, TEXT(nearly), 1, 1);
