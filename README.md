@@ -229,7 +229,8 @@ and the problem that's given to `describe`. A bad one aborts the process, outsid
   and without a limit on file names, to check that it doesn't change which problem wins.
 - The C interface and the small caller, which test/hosts.sh builds and runs. It needs cc with its
   sanitizers, and python3. The caller is sent whole, cut and damaged forms, is killed as it waits
-  for more, and shares its folder with other runs. No test cuts the power.
+  for more, and shares its folder with other runs. Generated forms check that it reports each nested
+  field, and that no client can forge a `saved` line. No test cuts the power.
 - Speed and memory. A 5 GiB file and a set of hostile bodies add less than 4 MiB to the process. On
   one core, with its input in cache, it read about 30 GB/s of a file in 64 KiB chunks, 1.5 million
   small fields a second, and 450 MB/s of content that's all near-boundaries. In 1-byte chunks, a
