@@ -111,9 +111,11 @@ proof fn is_incomplete_from(body: Body, cut: Body, start: Int) {
   // The cut comes before this section's boundary, so the body is incomplete.
   if cut.boundary(start) == size { return }
 
-  // Otherwise the two find the same boundary, and agree as far as the cut.
+  // Otherwise each has the other's boundary.
   prove body.has_boundary(cut.boundary(start))
   prove cut.has_boundary(body.boundary(start))
+
+  // So the two find the same one, and agree as far as the cut.
   prove cut.boundary(start) == body.boundary(start)
   prove cut.is_last(start) == body.is_last(start)
   prove every at in 0..size - 3 { cut.has("\r\n\r\n", at) == body.has("\r\n\r\n", at) }
