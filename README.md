@@ -48,7 +48,7 @@ for its disk. The build writes out/upload.h, which documents each type and funct
 | `upload_Splitter_skip_part(&splitter)` | To drop the current part between pushes, as in a pause. |
 | `upload_Splitter_finish(&splitter)` | After the last chunk. It fails with `upload_Problem_incomplete` if there was no closing boundary. |
 | `upload_drop_Splitter(&splitter)` | To free it, at any point between calls. |
-| `upload_describe(problem)` | For a problem's message. |
+| `upload_describe(problem)` | For a problem's message. A problem keeps its number in later versions. |
 
 For each part, `on_event` gets `part_begin`, any number of `content` events, and `part_end`. It
 answers with one of these:
