@@ -1,52 +1,15 @@
 // Examples of the limit on a file name. tests/model.tests has generated ones.
 
 import ../limits { Limits, NamedLimit }
-import ../parse/headers { Part }
-import ../upload { Splitter, default_max_header_bytes }
-
-data Received { parts: List<Part> = [], content: List<u8> = [], ending: Text = "" }
-
-fn receive_in_chunks(body: [u8], limits: Limits, chunk_size: Size) -> Received {
-  content_type = "multipart/form-data; boundary=xyz"
-  var splitter = Splitter.with_limits(content_type, default_max_header_bytes, limits)
-  var received = Received {}
-  {
-    for chunk in body.chunks(chunk_size) {
-      _ = splitter.push(chunk, event => {
-        match event {
-          :part_begin(part) => received.parts.push(part)
-          :content(bytes) => received.content.extend(bytes)
-          :part_end => received.ending.add("ended")
-        }
-
-        :proceed
-      })
-    }
-
-    splitter.finish()
-  } catch problem {
-    received.ending.add(problem.name)
-  }
-
-  received
-}
-
-// Sends a form of one part, whose headers go on with `head`. The answer has to be the same whole
-// and a byte at a time.
-fn receive(head: [u8], content: Str, limits: Limits) -> Received {
-  start = "--xyz\r\nContent-Disposition: form-data; "
-  body = concat([start, head, "\r\n\r\n{content}\r\n--xyz--\r\n"])
-  whole = receive_in_chunks(body, limits, body.size)
-  expect receive_in_chunks(body, limits, 1) == whole
-  whole
-}
+import ./transcript { head, split }
 
 // Returns the name that a file is given. It has to stay a file, and arrive whole.
 fn name_from(parameter: [u8], max_file_name_bytes: Int?) -> Text? {
-  received = receive(concat(["name=f; ", parameter]), "hello", Limits { max_file_name_bytes })
-  expect received.parts.size == 1 and received.parts[0].is_file
-  expect received.content == "hello".bytes and received.ending == "ended"
-  received.parts[0].file_name
+  body = concat(["--xyz~Content-Disposition: form-data; name=f; ", parameter, "~~hello~--xyz--~"])
+  shown = split(body, Limits { max_file_name_bytes })
+  expect shown.starts_with("<f ") and shown.ends_with(">hello</>")
+  name = shown.trim_prefix("<f ").trim_suffix(">hello</>")
+  if name == "?" { none } else { name }
 }
 
 fn given_name(sent: [u8], limit: Int?) -> Text? {
@@ -97,15 +60,13 @@ test "a long name is unchanged with no limit, or one that it fits" {
 
 test "a part keeps its field name, its type and its content limit" {
   named = [NamedLimit { name: "attachment", max_bytes: 5 }]
-  head = "name=attachment; filename=holiday.jpeg\r\nContent-Type: image/jpeg"
-  part = Part { name: "attachment", is_file: true, file_name: "h.jpeg", content_type: "image/jpeg" }
-  expect receive(head, "hello!", Limits { named, max_file_name_bytes: 6 })
-    == Received { parts: [part], content: "hello", ending: "file_too_large" }
+  file = head("name=attachment; filename=holiday.jpeg~Content-Type: image/jpeg")
+  expect split("--xyz~{file}hello!~--xyz--~", Limits { named, max_file_name_bytes: 6 })
+    == "<attachment h.jpeg (image/jpeg)>hello file_too_large"
 }
 
 test "a file that loses its name still has a file's limit" {
   limits = Limits { max_file_bytes: 2, max_field_bytes: 1, max_file_name_bytes: 0 }
-  part = Part { name: "f", is_file: true, file_name: none, content_type: none }
-  expect receive("name=f; filename=a", "hello", limits)
-    == Received { parts: [part], content: "he", ending: "file_too_large" }
+  body = "--xyz~{head("name=f; filename=a")}hello~--xyz--~"
+  expect split(body, limits) == "<f ?>he file_too_large"
 }
