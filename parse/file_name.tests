@@ -54,43 +54,7 @@ test "below U+20000, only slashes, colons, controls and marks of direction chang
   }
 }
 
-test shorten {
-  "holiday.jpeg", 12           => "holiday.jpeg"
-  "holiday.jpeg", 11           => "holida.jpeg"
-  "holiday.jpeg", 6            => "h.jpeg"
-  "holiday.jpeg", 5            => "holid"
-  "holiday.jpeg", 0            => none
-  "backup.tar.gz", 8           => "backu.gz"
-  "README", 4                  => "READ"
-  ".profile", 5                => "_prof"
-  ".profile.old", 5            => "..old"
-  "notes.abcdefghijklmno", 18  => "no.abcdefghijklmno"
-  "notes.abcdefghijklmnop", 18 => "notes_abcdefghijkl"
-  "notes.写写写写写", 18       => "no.写写写写写"
-  "notes.写写写写写a", 18      => "notes_写写写写"
-}
-
-test "a cut never splits a code point" {
-  expect shorten("写真集.txt", 12) == "写真.txt"
-  expect shorten("写真集.txt", 7) == "写.txt"
-  expect shorten("写真集.txt", 6) == "写真"
-  expect shorten("写真集.txt", 2) == none
-  expect shorten("\u{1f600}\u{1f600}", 7) == "\u{1f600}"
-  expect shorten("e\u{301}.txt", 6) == "e.txt"
-}
-
-test "a cut that would leave a directory leaves no name" {
-  expect shorten(".profile", 1) == none
-  expect shorten("..notes", 2) == none
-  expect shorten("..写", 4) == none
-  expect shorten(".. notes", 3) == none
-  expect shorten("...notes", 3) == none
-  expect shorten(" notes", 1) == none
+// tests/long_names.tests has the examples of shortening, with names that were cleaned first.
+test "a cut never leaves only dots and spaces, even of a name that wasn't cleaned" {
   expect shorten(" a.", 2) == none
-}
-
-test "a cut's last dots and spaces are dropped before its other dots are replaced" {
-  expect shorten("my notes", 3) == "my"
-  expect shorten("a.notes", 2) == "a"
-  expect shorten("a. b. . abcdefghijklmnop", 8) == "a_ b"
 }

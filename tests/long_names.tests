@@ -22,17 +22,39 @@ test given_name {
   "holiday.jpeg", 6            => "h.jpeg"
   "holiday.jpeg", 5            => "holid"
   "holiday.jpeg", 0            => none
-  "写真集.txt", 12             => "写真.txt"
-  "写真集.txt", 7              => "写.txt"
-  "写真集.txt", 6              => "写真"
-  "写真集.txt", 2              => none
   "backup.tar.gz", 8           => "backu.gz"
   "README", 4                  => "READ"
   ".profile", 5                => "_prof"
+  ".profile.old", 5            => "..old"
   "notes.abcdefghijklmno", 18  => "no.abcdefghijklmno"
   "notes.abcdefghijklmnop", 18 => "notes_abcdefghijkl"
-  "..notes", 2                 => none
+  "notes.写写写写写", 18       => "no.写写写写写"
+  "notes.写写写写写a", 18      => "notes_写写写写"
   "", 5                        => none
+}
+
+test "a cut never splits a code point" {
+  expect given_name("写真集.txt", 12) == "写真.txt"
+  expect given_name("写真集.txt", 7) == "写.txt"
+  expect given_name("写真集.txt", 6) == "写真"
+  expect given_name("写真集.txt", 2) == none
+  expect given_name("\u{1f600}\u{1f600}", 7) == "\u{1f600}"
+  expect given_name("e\u{301}.txt", 6) == "e.txt"
+}
+
+test "a cut that has only dots and spaces leaves no name" {
+  expect given_name(".profile", 1) == none
+  expect given_name("..notes", 2) == none
+  expect given_name("..写", 4) == none
+  expect given_name(".. notes", 3) == none
+  expect given_name("...notes", 3) == none
+  expect given_name(" notes", 1) == none
+}
+
+test "a cut's last dots and spaces are dropped before its other dots are replaced" {
+  expect given_name("my notes", 3) == "my"
+  expect given_name("a.notes", 2) == "a"
+  expect given_name("a. b. . abcdefghijklmnop", 8) == "a_ b"
 }
 
 test "a cut doesn't give a file an extension that it never had" {
@@ -44,8 +66,6 @@ test "a cut doesn't give a file an extension that it never had" {
   expect given_name("..notes", 3) == "__n"
   expect given_name("backup.tar.gz", 12) == "backup.ta.gz"
 }
-
-test "a cut doesn't leave a space at the end" { expect given_name("my notes", 3) == "my" }
 
 test "the limit is measured on the cleaned name" {
   expect given_name("trip/day1/12:30.txt", 9) == "12_30.txt"
