@@ -101,9 +101,29 @@ test "a body that ends early is incomplete, and its last part doesn't end" {
   expect shown.ends_with(" incomplete") and not shown.contains("two</>")
 }
 
+test "a form can go on after `finish` has found it incomplete" {
+  var recorder = Recorder { splitter: new_splitter() }
+  recorder.push("--xyz~{head("name=t")}hel")
+  expect recorder.splitter.finish() fails :incomplete
+  expect recorder.transcript() == "<t>hel"
+
+  recorder.push("lo~--xyz--~")
+  expect recorder.splitter.finish() succeeds
+  expect recorder.transcript() == "<t>hello</>"
+}
+
 test "a part's headers have to be well formed" {
   expect split("--xyz~~one~--xyz--") == " bad_disposition"
   expect split("--xyz~A: 1~--xyz~{head("name=b")}two~--xyz--") == " bad_header"
+}
+
+test "a `filename*` in UTF-8 hides the plain name, even if it's empty" {
+  file = head("name=f; filename=a.txt; filename*=UTF-8''")
+  expect split("--xyz~{file}hello~--xyz--~") == "<f ?>hello</>"
+}
+
+test "a part that's named only by `name*` is refused" {
+  expect split("--xyz~{head("name*=utf-8''caf%C3%A9")}hello~--xyz--~") == " bad_disposition"
 }
 
 test "each part's headers may be as large as the limit, and no larger" {
@@ -210,4 +230,14 @@ test "a part can be skipped during a pause" {
   expect reply_at("one", :pause, skips_in_pause: true) == "<a>one|<b>three</>"
   expect reply_at("~--x", :pause, skips_in_pause: true) == "<a>one~--x|<b>three</>"
   expect reply_at("</>", :pause, skips_in_pause: true) == "<a>one~--xtwo</>|<b>three</>|"
+}
+
+test "a skip does nothing before a part has begun" {
+  var recorder = Recorder { splitter: new_splitter() }
+  recorder.splitter.skip_part()
+  recorder.push("--xyz~Content")
+  recorder.splitter.skip_part()
+  recorder.push("-Disposition: form-data; name=t~~hello~--xyz--~")
+  expect recorder.splitter.finish() succeeds
+  expect recorder.transcript() == "<t>hello</>"
 }

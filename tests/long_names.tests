@@ -67,6 +67,10 @@ test "a cut doesn't give a file an extension that it never had" {
   expect given_name("backup.tar.gz", 12) == "backup.ta.gz"
 }
 
+test "only the last extension is protected, so a cut may change the one before it" {
+  expect given_name("shell.phpx.jpg", 13) == "shell.php.jpg"
+}
+
 test "the limit is measured on the cleaned name" {
   expect given_name("trip/day1/12:30.txt", 9) == "12_30.txt"
   expect name_from("filename*=UTF-8''caf%C3%A9s.txt", 8) == "caf.txt"
