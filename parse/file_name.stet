@@ -10,11 +10,6 @@ pub spec fn is_bare(name: Str) -> Bool {
     and every byte in name.bytes { byte is not '/' | '\\' | ':' | 0 }
 }
 
-// True for "", "." and "..", and for the other names that Windows reads as one of them.
-spec fn is_dots_and_spaces(name: [u8]) -> Bool {
-  every byte in name { byte is '.' | ' ' }
-}
-
 const dot_or_space = ascii_set(". ")
 
 // Returns the last component of a path, with `_` in place of colons and unprintable characters.
@@ -60,9 +55,9 @@ pub spec fn is_shortened(given: Text?, name: [u8], max_bytes: Int) -> Bool {
   dot = name.find_last('.') else 0
   stem = longest_start(name, max_bytes - name[dot..].size)
   keeps_extension = dot > 0 and name[dot..].size <= 16 and not stem.is_empty()
-  cut = longest_start(name, max_bytes)
-  wanted = if keeps_extension { stem + name[dot..] } else { without_dots(cut) }
-  if given is some(text) { text.bytes == wanted } else { is_dots_and_spaces(wanted) }
+  cut = if keeps_extension { stem + name[dot..] } else { longest_start(name, max_bytes) }
+  if without_dots(cut).is_empty() { return given is none }
+  given is some(text) and text.bytes == if keeps_extension { cut } else { without_dots(cut) }
 }
 
 // Drops the dots and spaces at the end of a cut, and has `_` for each dot that's left.
@@ -71,8 +66,9 @@ spec fn without_dots(cut: [u8]) -> [u8] {
   cut[..last + 1].map(byte => if byte == '.' { '_' } else { byte })
 }
 
-// The last dot and all that follows, however long that is and wherever it begins.
-spec fn extension(name: [u8]) -> [u8]? { name[(try name.find_last('.'))..] }
+// The last dot and all that follows, however long that is and wherever it begins. Another program
+// may take that for an extension, even where `shorten` wouldn't.
+spec fn from_last_dot(name: [u8]) -> [u8]? { name[(try name.find_last('.'))..] }
 
 // This counts the dot.
 const max_extension_bytes = 16
@@ -89,26 +85,35 @@ pub fn shorten(take name: Text, max_bytes: Int) -> Text? {
   claim if is_bare(name) and result is some(given) { is_bare(given) }
 
   // Nor does it give a file an extension that it never had.
-  claim if result is some(given) and extension(given.bytes) is some(ending) {
-    extension(name.bytes) == ending
+  claim if result is some(given) and from_last_dot(given.bytes) is some(ending) {
+    from_last_dot(name.bytes) == ending
   }
 
   if name.size <= max_bytes { return name }
 
-  cut = name.first_bytes(max_bytes)
-  prove cut.bytes == longest_start(name.bytes, max_bytes)
+  with_extension = cut_before_extension(name, max_bytes)
+  cut: Str = with_extension else name.first_bytes(max_bytes)
+  prove with_extension is not none or cut.bytes == longest_start(name.bytes, max_bytes)
 
-  // A dot that's left would begin a new extension, as in "a.php" from "a.php.jpeg".
-  var short = cut.trim_end_chars(dot_or_space).replace(".", "_")
+  trimmed = cut.trim_end_chars(dot_or_space)
+  if trimmed.is_empty() { return none }
+
+  // With no extension, a dot that's left would begin a new one, as in "a.php" from "a.php.jpeg".
+  with_extension else trimmed.replace(".", "_")
+}
+
+// Returns a long name's extension, after as much of the rest as fits. Returns none if the name has
+// no extension, or if that doesn't fit with its first character.
+fn cut_before_extension(name: Str, max_bytes: Int) -> Text? {
+  proved require 0 <= max_bytes < name.size
 
   // A second call of `find_last` would keep the scanner's from being inlined, and slow each push.
-  last_dot = name.bytes.find_last_where(byte => byte == '.')
-  if last_dot is some(dot) and name.size - dot <= max_extension_bytes {
-    // There's no stem if the dot is the first character, or if that doesn't fit.
-    stem = name[..dot].first_bytes(max_bytes - (name.size - dot))
-    prove stem.bytes == longest_start(name.bytes, max_bytes - (name.size - dot))
-    if not stem.is_empty() { short = stem + name[dot..] }
-  }
+  dot = try name.bytes.find_last_where(byte => byte == '.')
+  extension = name[dot..]
+  if extension.size > max_extension_bytes { return none }
 
-  if short.trim_end_chars(dot_or_space).is_empty() { none } else { short }
+  // There's no stem if the dot is the first character, or if that doesn't fit.
+  stem = name[..dot].first_bytes(max_bytes - extension.size)
+  prove stem.bytes == longest_start(name.bytes, max_bytes - extension.size)
+  if stem.is_empty() { none } else { stem + extension }
 }
