@@ -28,14 +28,12 @@ proof fn is_found_in_opening(before: Splitter, input: [u8], found: Found) {
   } by {
     match found {
       :content(size) => {
-        rules_out_unfinished(body, input, at, size)
+        rules_out(body, input, at, size)
 
         // No boundary can begin in this text, so a marker in it is damage.
         marker_is_damage(body, at + size)
       }
-      :released(bytes) => {
-        rules_out_unfinished(body, held + input, at - held.size, held.size)
-      }
+      :released(bytes) => { rules_out(body, held + input, at - held.size, held.size) }
       :held => {}
       :boundary(ending, _) => {
         prove body.has(body.delimiter + ending.text.bytes, at - held.size)
@@ -49,19 +47,6 @@ spec fn is_opening_text(body: Body, text: [u8], end: Int) -> Bool {
   text == body.between(first_start, end)
     and every at in 0..end { not body.may_have_boundary(at) }
     and (body.has_damaged_start() or not occurs(body.marker(), text))
-}
-
-proof fn rules_out_unfinished(body: Body, seen: [u8], at: Int, size: Int) {
-  require body.has(seen, at), 0 <= size <= seen.size
-  require every offset in 0..size { not may_be_boundary(body.delimiter, seen[offset..]) }
-  claim every place in at..at + size { not body.may_have_boundary(place) } by {
-    cannot_be_boundary(body, seen[place - at..], place)
-  }
-}
-
-proof fn cannot_be_boundary(body: Body, seen: [u8], at: Int) {
-  require body.has(seen, at), not may_be_boundary(body.delimiter, seen)
-  claim not body.may_have_boundary(at)
 }
 
 proof fn marker_is_damage(body: Body, end: Int) {

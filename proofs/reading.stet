@@ -125,14 +125,14 @@ proof fn may_refuse_next_byte(splitter: Splitter) {
 proof fn rules_out(body: Body, seen: [u8], at: Int, size: Int) {
   require body.has(seen, at), 0 <= size <= seen.size
   require every offset in 0..size { not may_be_boundary(body.delimiter, seen[offset..]) }
-  claim every place in at..at + size { not body.has_boundary(place) } by {
-    is_no_boundary(body, seen[place - at..], place)
+  claim every place in at..at + size { not body.may_have_boundary(place) } by {
+    cannot_be_boundary(body, seen[place - at..], place)
   }
 }
 
-proof fn is_no_boundary(body: Body, seen: [u8], at: Int) {
+proof fn cannot_be_boundary(body: Body, seen: [u8], at: Int) {
   require body.has(seen, at), not may_be_boundary(body.delimiter, seen)
-  claim not body.has_boundary(at)
+  claim not body.may_have_boundary(at)
 }
 
 proof fn is_found_in_body(before: Splitter, input: [u8], found: Found) {
@@ -150,6 +150,9 @@ proof fn is_found_in_body(before: Splitter, input: [u8], found: Found) {
       }
     }
   } by {
+    // The real boundary is somewhere that may have one, so it's not in what's ruled out.
+    boundary = body.boundary(start)
+    if boundary < body.bytes.size { is_seen_as_boundary(body, boundary, body.bytes.size) }
     if found is :content(size) { rules_out(body, input, at, size) }
     if found is :released(_) { rules_out(body, held + input, at - held.size, held.size) }
   }
