@@ -388,16 +388,23 @@ export fn Splitter.finish(self) fails Problem {
 // Describes a problem in English. The text is a constant, and has no zero byte after it.
 export fn describe(problem: Problem) -> Str { problem.message }
 
-// `released` is content that was held back from an earlier chunk.
+// What a step has for the server. Content has two shapes because an Event only borrows its bytes,
+// which saves copying the chunk. Bytes that were held back aren't in this chunk, and the scanner
+// has let go of them, so `released` owns them until they're delivered.
 type Output = nothing | event(Event) | released(List<u8>)
 type Step { used: Size, output: Output = :nothing }
 
-spec fn Output.bytes(self) -> [u8] {
+// The event that `push` delivers. Claims go by this, so they see content in one shape.
+spec fn Output.as_event(self) -> Event? {
   match self {
-    :event(:content(bytes)) => bytes
-    :released(bytes) => bytes
-    :nothing | :event(:part_begin(_) | :part_end) => []
+    :nothing => none
+    :event(event) => event
+    :released(bytes) => Event.content(bytes)
   }
+}
+
+spec fn Output.bytes(self) -> [u8] {
+  if @as_event() is some(:content(bytes)) { bytes } else { [] }
 }
 
 // The bytes of the body that have been held back.

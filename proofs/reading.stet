@@ -91,13 +91,8 @@ spec fn fits_content(scanner: Scanner, body: Body, receipt: Receipt) -> Bool {
 // Whether a step's output is due, and leaves a splitter that still fits.
 spec fn Splitter.fits_after(self, body: Body, step: Step) -> Bool {
   receipt = @receipt.after_reading(step.used)
-  match step.output {
-    :nothing => @fits(body, receipt)
-    :event(event) =>
-      receipt.is_due(body, @limits, event) and @fits(body, receipt.after_event(event))
-    :released(bytes) => receipt.is_due(body, @limits, :content(bytes))
-      and @fits(body, receipt.after_event(:content(bytes)))
-  }
+  event = step.output.as_event() else return @fits(body, receipt)
+  receipt.is_due(body, @limits, event) and @fits(body, receipt.after_event(event))
 }
 
 spec fn Splitter.fits_refusal(self, body: Body, problem: Problem) -> Bool {
