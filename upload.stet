@@ -1,6 +1,14 @@
 // Splits a web form upload into fields and files as it arrives.
 //
 // Make a Splitter for each request, `push` each chunk of the body, and call `finish` at its end.
+//
+// `push` calls `step` to read as far as the next event, and `deliver` to give that to the server.
+// `stet doc upload.stet --code` prints the code without its proofs. For the proofs, read:
+// 1. parse/body.stet says what a whole body means.
+// 2. receipt.stet records what the server has been given, and says what's due next.
+// 3. The claims of `push` and `finish` are the server's rules, in terms of those two.
+// 4. proofs/reading.stet and proofs/opening.stet say why each step keeps the rules.
+// 5. proved.stet checks parse/body.stet against the harms that a sender cares about.
 
 must not panic
 
@@ -170,21 +178,55 @@ export fn Splitter.with_limits(
 // every later `push` and `finish` fails in the same way.
 export fn Splitter.push(edit self, chunk: [u8], on_event: fn(Event) -> Reply) -> Progress
     fails Problem {
-  // The claims below are for every body that goes on with these bytes, whatever comes after them.
-  // So nothing that the server is given comes from beyond the body's limit.
-  spec allowed = (old self).allowed(chunk)
+  // ---- The server's rules, whatever it pushes ----
 
+  // A pause takes effect at once, and is reported.
+  claim before deliver(_, _, _) { not (deliver returned :pause) }
+  claim if succeeds { result.is_paused == (deliver returned :pause) }
+
+  // Only a pause leaves some of the chunk unused.
   claim if succeeds {
     result.used <= chunk.size and (result.is_paused or result.used == chunk.size)
   }
 
+  // Only the server decides to skip a part.
+  claim before Splitter.skip_part(_) { last deliver returned :skip }
+
+  // The server is never given a file name that has a directory, or that's longer than its limit.
+  claim before deliver(_, event, _) { has_no_directory(event) }
+  claim before deliver(_, event, _) { has_no_long_name(event, old @limits) }
+
+  // Only a closing boundary makes a body complete.
+  claim if @is_closed() and not (old self).is_closed() {
+    Scanner.scan returned :boundary(:dashes, _)
+  }
+
+  // A refusal is final, and nothing is delivered after it.
+  claim if fails problem { @state == :failed(problem) }
+  claim if old @state is :failed(problem) { fails problem and deliver never called }
+
+  // The limits never change.
   claim @max_header_bytes == old @max_header_bytes and identical(@limits, old @limits)
 
-  // Whatever the body is, if this is its next chunk, then each event is the one that's due.
+  // The loop comes to an end. This holds throughout a call, and not just when it returns.
+  claim before Splitter.step(_, _) { Splitter.step.calls.size < 2 * chunk.size }
+
+  // ---- The server's rules, if it pushes a body in order ----
+
+  // These are for every body that goes on with the allowed bytes, whatever comes after them. So
+  // nothing that the server is given comes from beyond the body's limit.
+  spec allowed = (old self).allowed(chunk)
+
+  // Each event is the one that's due.
   claim before deliver(receipt, event, _) {
     every body: Body {
       if (old self).expects(body, allowed) { receipt.is_due(body, old @limits, event) }
     }
+  }
+
+  // When it returns or fails, no event is overdue.
+  claim every body: Body {
+    if (old self).expects(body, allowed) { @receipt.is_up_to_date(body, @limits) }
   }
 
   // The server is never given more than it allowed.
@@ -194,10 +236,10 @@ export fn Splitter.push(edit self, chunk: [u8], on_event: fn(Event) -> Reply) ->
     }
   }
 
+  // A push stays within the limits, and only refuses a body for a true reason.
   claim every body: Body {
     if (old self).expects(body, allowed) {
-      @is_reading(body)
-        and @receipt.is_within(@limits)
+      @receipt.is_within(@limits)
         and if fails problem { @receipt.may_refuse(body, @limits, problem) }
     }
   }
@@ -222,13 +264,6 @@ export fn Splitter.push(edit self, chunk: [u8], on_event: fn(Event) -> Reply) ->
     }
   }
 
-  // When it returns or fails, no event is overdue.
-  claim every body: Body {
-    if (old self).expects(body, allowed) { @receipt.is_up_to_date(body, @limits) }
-  }
-
-  claim if succeeds { @receipt.position == old @receipt.position + result.used }
-
   // A damaged first boundary is refused as soon as the bytes so far show it.
   claim every body: Body {
     if (old self).expects(body, allowed) and succeeds and @receipt.position == body.bytes.size {
@@ -238,28 +273,14 @@ export fn Splitter.push(edit self, chunk: [u8], on_event: fn(Event) -> Reply) ->
     ends_undamaged(self)
   }
 
-  // Only the server decides to skip a part.
-  claim before Splitter.skip_part(_) { last deliver returned :skip }
+  // ---- The proof's bookkeeping, which carries those rules on to the next call ----
 
-  // A pause takes effect at once, and is reported.
-  claim before deliver(_, _, _) { not (deliver returned :pause) }
-  claim if succeeds { result.is_paused == (deliver returned :pause) }
-
-  // The server is never given a file name that has a directory, or that's longer than its limit.
-  claim before deliver(_, event, _) { has_no_directory(event) }
-  claim before deliver(_, event, _) { has_no_long_name(event, old @limits) }
-
-  // Only a closing boundary makes a body complete.
-  claim if @is_closed() and not (old self).is_closed() {
-    Scanner.scan returned :boundary(:dashes, _)
+  // The splitter is still right for the body, and expects the bytes after those that it used.
+  claim every body: Body {
+    if (old self).expects(body, allowed) { @is_reading(body) }
   }
 
-  // A refusal is final, and nothing is delivered after it.
-  claim if fails problem { @state == :failed(problem) }
-  claim if old @state is :failed(problem) { fails problem and deliver never called }
-
-  // The loop comes to an end. This holds throughout a call, and not just when it returns.
-  claim before Splitter.step(_, _) { Splitter.step.calls.size < 2 * chunk.size }
+  claim if succeeds { @receipt.position == old @receipt.position + result.used }
 
   if @state is :failed(problem) { fail problem }
 
@@ -450,6 +471,8 @@ fn Splitter.step(edit self, input: [u8]) -> Step {
     if @is_delivering { result.output is :event(:part_begin(_)) } else { result.output is :nothing }
   }
 
+  // The output or the refusal is the one that's due, and it's left to `push` to record it. The two
+  // functions that read content and headers claim the same.
   claim identical(@receipt, old @receipt)
   claim every body: Body {
     if (old self).expects(body, input) {
