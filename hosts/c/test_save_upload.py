@@ -16,6 +16,7 @@ import time
 import unittest
 import urllib.parse
 
+SAVE_UPLOAD = os.path.abspath(os.environ["SAVE_UPLOAD"])
 CONTENT_TYPE = "multipart/form-data; boundary=xyz"
 CLOSING = b"--xyz--\r\n"
 
@@ -37,8 +38,33 @@ TWO_FILES = file(b"a.txt", b"one") + file(b"b.txt", b"two")
 FILE_AND_FIELD = file(b"a.txt", b"hello!") + part(b'name="t"', b"ok") + CLOSING
 
 
+def launch(arguments, **options):
+    pipes = dict.fromkeys(["stdin", "stdout", "stderr"], subprocess.PIPE)
+    return subprocess.Popen([SAVE_UPLOAD, *arguments], **pipes | options)
+
+
+def finish_in_bytes(run, body=None):
+    """Sends the rest of a run's input, and returns its exit code and its two streams."""
+    with run:
+        try:
+            printed, errors = run.communicate(body, timeout=60)
+        finally:
+            run.kill()
+    return run.returncode, printed or b"", errors or b""
+
+
+def finish(run, body=None):
+    """The same, for streams that have to be UTF-8."""
+    code, printed, errors = finish_in_bytes(run, body)
+    return code, printed.decode(), errors.decode()
+
+
 def unescape(text):
     return re.sub(rb"\\x([0-9a-f]{2})", lambda found: bytes.fromhex(found[1].decode()), text)
+
+
+def limit_descriptors(count):
+    resource.setrlimit(resource.RLIMIT_NOFILE, (count, count))
 
 
 def limit_file_size(size):
@@ -46,7 +72,9 @@ def limit_file_size(size):
     resource.setrlimit(resource.RLIMIT_FSIZE, (size, size))
 
 
-class SaveUpload(unittest.TestCase):
+class CallerTest(unittest.TestCase):
+    """Gives each test an empty folder, and ways to run the caller on it."""
+
     def setUp(self):
         temporary = tempfile.TemporaryDirectory()
         self.addCleanup(temporary.cleanup)
@@ -54,32 +82,19 @@ class SaveUpload(unittest.TestCase):
         self.folder = self.top / "uploads"
         self.folder.mkdir()
 
+    def arguments(self, limits="", content_type=CONTENT_TYPE):
+        return [*shlex.split(limits), self.folder, content_type]
+
     def save(self, body, content_type=CONTENT_TYPE, limits="", **options):
-        command = [os.environ["SAVE_UPLOAD"], *shlex.split(limits), self.folder, content_type]
-        done = subprocess.run(command, input=body, capture_output=True, timeout=60, **options)
-        return done.returncode, done.stdout.decode(), done.stderr.decode()
-
-    def printed_lines(self, body, stderr=subprocess.DEVNULL):
-        """Returns the lines of standard output, as bytes."""
-        command = [os.environ["SAVE_UPLOAD"], self.folder, CONTENT_TYPE]
-        pipe = subprocess.PIPE
-        done = subprocess.run(command, input=body, stdout=pipe, stderr=stderr, timeout=60)
-        return done.stdout.splitlines()
-
-    def assert_saved_lines_are_true(self, lines):
-        said = [line.removeprefix(b"saved ") for line in lines if re.match(rb"saved \d", line)]
-        self.assertEqual(sorted(said), sorted(map(os.fsencode, self.files())))
+        """Returns a run's exit code, what it printed and what it reported."""
+        return finish(launch(self.arguments(limits, content_type), **options), body)
 
     def save_bytewise(self, body, limits=""):
-        run = self.start(body, limits, is_bytewise=True)
-        printed, errors = run.communicate(timeout=60)
-        return run.returncode, printed.decode(), errors.decode()
+        return finish(self.start(body, limits, is_bytewise=True))
 
     def start(self, body, limits="", is_bytewise=False):
         """Starts a run, and returns once it has dealt with `body` and is waiting for more."""
-        command = [os.environ["SAVE_UPLOAD"], *shlex.split(limits), self.folder, CONTENT_TYPE]
-        pipe = subprocess.PIPE
-        run = subprocess.Popen(command, stdin=pipe, stdout=pipe, stderr=pipe)
+        run = launch(self.arguments(limits))
         self.addCleanup(run.__exit__, None, None, None)
         self.addCleanup(run.kill)
 
@@ -93,17 +108,30 @@ class SaveUpload(unittest.TestCase):
                 time.sleep(0.001)
         return run
 
-    def final_files(self):
-        return {name: data for name, data in self.files().items() if re.match(r"\d+-", name)}
-
     def files(self):
+        """Returns what's in the folder. Nothing may have been put beside it."""
         self.assertEqual(list(self.top.iterdir()), [self.folder])
         return {path.name: path.read_bytes() for path in self.folder.iterdir()}
 
-    def test_prints_fields_and_saves_files_inside_the_folder(self):
-        body = part(b"name=title", b"Hi") + file(b"../a.txt", b"\0\r\n--xy") + file(b"", b"")
-        self.assertEqual(self.save(body + CLOSING), (0, "title = Hi\nsaved 1-a.txt\n", ""))
-        self.assertEqual(self.files(), {"1-a.txt": b"\0\r\n--xy"})
+    def take_files(self):
+        """Returns the same, and empties the folder for the test's next run."""
+        files = self.files()
+        for name in files:
+            (self.folder / name).unlink()
+        return files
+
+
+class Printing(CallerTest):
+    """What it prints for a field, and that no client can forge a line."""
+
+    def printed_lines(self, body, **options):
+        """Returns the lines of standard output, as bytes."""
+        _, printed, _ = finish_in_bytes(launch(self.arguments(), **options), body)
+        return printed.splitlines()
+
+    def assert_saved_lines_are_true(self, lines):
+        said = [line.removeprefix(b"saved ") for line in lines if re.match(rb"saved \d", line)]
+        self.assertEqual(sorted(said), sorted(map(os.fsencode, self.files())))
 
     def test_a_field_takes_one_line(self):
         fields = {
@@ -146,7 +174,7 @@ class SaveUpload(unittest.TestCase):
             self.assert_saved_lines_are_true(self.printed_lines(cut))
             lines = self.printed_lines(body + CLOSING)
             self.assert_saved_lines_are_true(lines)
-            self.assertEqual(len(lines), len(fields) + len(self.files()), lines)
+            self.assertEqual(len(lines), len(fields) + len(self.take_files()), lines)
             for line, field in zip(lines, fields):
                 name, value = line.split(b" = ", 1)
                 self.assertEqual((unescape(name), unescape(value)), field)
@@ -154,8 +182,6 @@ class SaveUpload(unittest.TestCase):
                 # A byte is escaped if it has to be, and only then.
                 self.assertRegex(name, rb"^([!-[\]-~\x80-\xff]|\\x([01][0-9a-f]|20|5c|7f))*\Z")
                 self.assertRegex(value, rb"^([ -[\]-~\x80-\xff]|\\x([01][0-9a-f]|5c|7f))*\Z")
-            for name in self.files():
-                (self.folder / name).unlink()
 
     def test_no_report_splits_a_field_in_a_log_of_both_streams(self):
         # The value is longer than any buffer, and one of the shifts ends a buffer before `saved`.
@@ -169,9 +195,35 @@ class SaveUpload(unittest.TestCase):
         ]):
             with self.subTest(shift=shift, ending=ending):
                 value = b"a" * shift + b"saved 1-b" * 20_000
-                lines = self.printed_lines(part(b"name=t", value) + ending, subprocess.STDOUT)
+                body = part(b"name=t", value) + ending
+                lines = self.printed_lines(body, stderr=subprocess.STDOUT)
                 self.assertEqual([line[:9] for line in lines if re.match(rb"saved \d", line)], [])
                 self.assertTrue(lines[0].startswith(b"t = " + value))
+
+
+class Saving(CallerTest):
+    """The files of a good form."""
+
+    def test_prints_fields_and_saves_files_inside_the_folder(self):
+        body = part(b"name=title", b"Hi") + file(b"../a.txt", b"\0\r\n--xy") + file(b"", b"")
+        self.assertEqual(self.save(body + CLOSING), (0, "title = Hi\nsaved 1-a.txt\n", ""))
+        self.assertEqual(self.files(), {"1-a.txt": b"\0\r\n--xy"})
+
+    def test_a_file_is_whole_after_several_pauses(self):
+        content = random.Random(1).randbytes(20 << 20).replace(b"\0", b"\r\n--xyz-!")
+        self.assertEqual(self.save(file(b"big", content) + CLOSING), (0, "saved 1-big\n", ""))
+        self.assertTrue(self.files() == {"1-big": content})
+
+    def test_many_files_are_saved_in_order_with_few_descriptors(self):
+        body = b"".join(file(b"f", b"%d" % n) + part(b"name=n", b"v") for n in range(1, 101))
+        limit = lambda: limit_descriptors(10)
+        lines = "n = v\n" * 100 + "".join(f"saved {n}-f\n" for n in range(1, 101))
+        self.assertEqual(self.save(body + CLOSING, preexec_fn=limit), (0, lines, ""))
+        self.assertEqual(self.files(), {f"{n}-f": b"%d" % n for n in range(1, 101)})
+
+
+class FileNames(CallerTest):
+    """Names that are too long, or of no use."""
 
     def test_a_file_with_no_usable_name_is_reported(self):
         body = file(b"...", b"one") + file(b"b", b"two") + CLOSING
@@ -191,8 +243,7 @@ class SaveUpload(unittest.TestCase):
             with self.subTest(size=size):
                 done = self.save(file(b"x" * size, b"one") + CLOSING, limits=limits)
                 self.assertEqual(done, (0, f"saved 1-{kept}\n", ""))
-                self.assertEqual(self.files(), {f"1-{kept}": b"one"})
-                (self.folder / f"1-{kept}").unlink()
+                self.assertEqual(self.take_files(), {f"1-{kept}": b"one"})
 
     def test_a_cut_does_not_give_a_file_a_new_extension(self):
         body = file(b"a" * 230 + b".phpabcdefghijklmnop", b"hello") + CLOSING
@@ -210,12 +261,14 @@ class SaveUpload(unittest.TestCase):
             heads = [b"name=f; " + draw.choice(keys) + name for name in names]
             code, _, errors = self.save(b"".join(map(part, heads, contents)) + CLOSING)
 
-            saved = self.files()
+            saved = self.take_files()
             lost = set(contents) - set(saved.values())
             self.assertEqual(len(saved) + len(lost), len(contents), heads)
             self.assertEqual((code, errors.count("\n")), (1 if lost else 0, len(lost)), heads)
-            for name in saved:
-                (self.folder / name).unlink()
+
+
+class NestedParts(CallerTest):
+    """Parts whose type begins with `multipart/`."""
 
     def test_a_field_with_nested_parts_is_skipped_and_reported(self):
         body = typed(b"name=f", b"Multipart/Mixed; boundary=C", b"hello")
@@ -223,8 +276,7 @@ class SaveUpload(unittest.TestCase):
         ways = [self.save, self.save_bytewise]
         for save, limits in itertools.product(ways, ["", "--max-field 0"]):
             with self.subTest(save=save.__name__, limits=limits):
-                done, files = save(body, limits=limits), self.files()
-                (self.folder / "1-page.mht").unlink(missing_ok=True)
+                done, files = save(body, limits=limits), self.take_files()
                 self.assertEqual(done, (1, "saved 1-page.mht\n", NESTED))
                 self.assertEqual(files, {"1-page.mht": b"hello"})
 
@@ -250,36 +302,31 @@ class SaveUpload(unittest.TestCase):
             printed += "".join(f"saved {name}\n" for name in files)
             done, heads = self.save(body + CLOSING), body.replace(b"x" * 70_000, b"x")
             self.assertEqual((done[0], done[2]), (1 if reported else 0, reported), heads)
-            self.assertTrue(done[1] == printed and self.files() == files, heads)
-            for name in files:
-                (self.folder / name).unlink()
+            self.assertTrue(done[1] == printed and self.take_files() == files, heads)
 
-    def test_a_file_is_whole_after_several_pauses(self):
-        content = random.Random(1).randbytes(20 << 20).replace(b"\0", b"\r\n--xyz-!")
-        self.assertEqual(self.save(file(b"big", content) + CLOSING), (0, "saved 1-big\n", ""))
-        self.assertTrue(self.files() == {"1-big": content})
+
+class Refusals(CallerTest):
+    """Forms that are refused or incomplete."""
+
+    def test_a_refusal_says_why(self):
+        message = "save_upload: the request's Content-Type isn't multipart/form-data\n"
+        self.assertEqual(self.save(b"", "text/plain"), (1, "", message))
+        message = "save_upload: a part's headers are larger than max_header_bytes\n"
+        self.assertEqual(self.save(file(b"a" * 20_000, b"") + CLOSING), (1, "", message))
+
+    def test_a_boundary_string_may_have_256_bytes_and_no_more(self):
+        message = "the request's Content-Type is malformed, or has no usable boundary"
+        refused = (1, "", f"save_upload: {message}\n")
+        for size, wanted in [(256, (0, "t = hello\n", "")), (257, refused), (65_536, refused)]:
+            with self.subTest(size=size):
+                body = (part(b"name=t", b"hello") + CLOSING).replace(b"xyz", b"x" * size)
+                self.assertEqual(self.save(body, CONTENT_TYPE.replace("xyz", "x" * size)), wanted)
 
     def test_a_file_that_is_cut_off_is_removed(self):
         message = "save_upload: the body ended before its closing boundary\n"
         body = file(b"a", b"one") + file(b"b", b"two")
         self.assertEqual(self.save(body), (1, "", message))
         self.assertEqual(self.files(), {})
-
-    def test_a_file_that_cannot_be_made_is_skipped(self):
-        (self.folder / "1-a").write_bytes(b"old")
-        body = file(b"a", b"one") + file(b"b", b"two") + CLOSING
-        self.assertEqual(self.save(body), (1, "saved 2-b\n", "save_upload: 1-a: File exists\n"))
-        self.assertEqual(self.files(), {"1-a": b"old", "2-b": b"two"})
-
-    def test_a_file_that_cannot_be_written_is_removed(self):
-        # The last byte doesn't fit. The largest file also gets as far as a pause.
-        for size in [100, 1 << 20, 8 << 20]:
-            with self.subTest(size=size):
-                body = file(b"a", b"x" * size) + file(b"b", b"two") + CLOSING
-                done = self.save(body, preexec_fn=lambda: limit_file_size(size - 1))
-                self.assertEqual(done, (1, "saved 2-b\n", "save_upload: 1-a: File too large\n"))
-                self.assertEqual(self.files(), {"2-b": b"two"})
-                (self.folder / "2-b").unlink()
 
     def test_a_file_that_a_refusal_cuts_off_is_removed(self):
         message = "save_upload: a boundary has other text after it on its line\n"
@@ -294,6 +341,32 @@ class SaveUpload(unittest.TestCase):
         self.assertEqual(done, (1, "t = hello\n", message))
         self.assertEqual(self.files(), {})
 
+    def test_nothing_is_kept_of_a_form_that_is_not_accepted(self):
+        refused = file(b"a.txt", b"one\r\n--xyz--two") + CLOSING
+        for body in [refused, TWO_FILES, b"\xef\xbb\xbf" + TWO_FILES + CLOSING]:
+            with self.subTest(body=body):
+                self.assertEqual(self.save(body)[:2], (1, ""))
+                self.assertEqual(self.files(), {})
+
+
+class SystemFailures(CallerTest):
+    """Reads and writes that fail."""
+
+    def test_a_file_whose_final_name_is_taken_is_reported_and_replaces_nothing(self):
+        (self.folder / "1-a").write_bytes(b"old")
+        body = file(b"a", b"one") + file(b"b", b"two") + CLOSING
+        self.assertEqual(self.save(body), (1, "saved 2-b\n", "save_upload: 1-a: File exists\n"))
+        self.assertEqual(self.files(), {"1-a": b"old", "2-b": b"two"})
+
+    def test_a_file_that_cannot_be_written_is_removed(self):
+        # The last byte doesn't fit. The largest file also gets as far as a pause.
+        for size in [100, 1 << 20, 8 << 20]:
+            with self.subTest(size=size):
+                body = file(b"a", b"x" * size) + file(b"b", b"two") + CLOSING
+                done = self.save(body, preexec_fn=lambda: limit_file_size(size - 1))
+                self.assertEqual(done, (1, "saved 2-b\n", "save_upload: 1-a: File too large\n"))
+                self.assertEqual(self.take_files(), {"2-b": b"two"})
+
     def test_a_read_that_fails_keeps_nothing(self):
         # With the writer still open, a pipe that doesn't block fails the read after the body.
         reader, writer = os.pipe()
@@ -304,19 +377,12 @@ class SaveUpload(unittest.TestCase):
         self.assertEqual(self.save(None, stdin=reader)[:2], (1, ""))
         self.assertEqual(self.files(), {})
 
-    def test_many_files_are_saved_in_order_with_few_descriptors(self):
-        body = b"".join(file(b"f", b"%d" % n) + part(b"name=n", b"v") for n in range(1, 101))
-        limit = lambda: resource.setrlimit(resource.RLIMIT_NOFILE, (10, 10))
-        lines = "n = v\n" * 100 + "".join(f"saved {n}-f\n" for n in range(1, 101))
-        self.assertEqual(self.save(body + CLOSING, preexec_fn=limit), (0, lines, ""))
-        self.assertEqual(self.files(), {f"{n}-f": b"%d" % n for n in range(1, 101)})
 
-    def test_nothing_is_kept_of_a_form_that_is_not_accepted(self):
-        refused = file(b"a.txt", b"one\r\n--xyz--two") + CLOSING
-        for body in [refused, TWO_FILES, b"\xef\xbb\xbf" + TWO_FILES + CLOSING]:
-            with self.subTest(body=body):
-                self.assertEqual(self.save(body)[:2], (1, ""))
-                self.assertEqual(self.files(), {})
+class FinalNames(CallerTest):
+    """When a file gets its final name, despite kills and other runs."""
+
+    def final_files(self):
+        return {name: data for name, data in self.files().items() if re.match(r"\d+-", name)}
 
     def test_a_kill_leaves_no_final_name_and_does_not_hinder_the_next_run(self):
         run = self.start(file(b"a.txt", b"one") + file(b"b.txt", b"x" * (1 << 20))[:-2])
@@ -349,6 +415,7 @@ class SaveUpload(unittest.TestCase):
                 lines = "".join(f"saved {name}\n" for name in sent)
                 self.assertEqual(self.save(body), (0, lines, ""), sizes)
                 self.assertTrue(self.files() == before | sent, sizes)
+                # The working files that kills left stay, since they mustn't hinder a later run.
                 for name in sent:
                     (self.folder / name).unlink()
             else:
@@ -370,25 +437,9 @@ class SaveUpload(unittest.TestCase):
         others = {f"2-b{n}": b"two" for n in range(3)}
         self.assertEqual(self.files(), {"1-a": b"run %d" % codes.index(0)} | others)
 
-    def test_bad_arguments(self):
-        for arguments in [[], [self.folder], [self.top / "missing", CONTENT_TYPE]]:
-            command = [os.environ["SAVE_UPLOAD"], *arguments]
-            done = subprocess.run(command, input=CLOSING, capture_output=True, timeout=60)
-            self.assertEqual((done.returncode, done.stdout), (2, b""))
 
-    def test_a_refusal_says_why(self):
-        message = "save_upload: the request's Content-Type isn't multipart/form-data\n"
-        self.assertEqual(self.save(b"", "text/plain"), (1, "", message))
-        message = "save_upload: a part's headers are larger than max_header_bytes\n"
-        self.assertEqual(self.save(file(b"a" * 20_000, b"") + CLOSING), (1, "", message))
-
-    def test_a_boundary_string_may_have_256_bytes_and_no_more(self):
-        message = "the request's Content-Type is malformed, or has no usable boundary"
-        refused = (1, "", f"save_upload: {message}\n")
-        for size, wanted in [(256, (0, "t = hello\n", "")), (257, refused), (65_536, refused)]:
-            with self.subTest(size=size):
-                body = (part(b"name=t", b"hello") + CLOSING).replace(b"xyz", b"x" * size)
-                self.assertEqual(self.save(body, CONTENT_TYPE.replace("xyz", "x" * size)), wanted)
+class Limits(CallerTest):
+    """Forms within and over the limits that its options set."""
 
     def test_a_form_within_its_limits_is_saved(self):
         most = 2**63 - 1
@@ -401,8 +452,7 @@ class SaveUpload(unittest.TestCase):
             with self.subTest(limits=limits):
                 done = self.save(FILE_AND_FIELD, limits=limits)
                 self.assertEqual(done, (0, "t = ok\nsaved 1-a.txt\n", ""))
-                self.assertEqual(self.files(), {"1-a.txt": b"hello!"})
-                (self.folder / "1-a.txt").unlink()
+                self.assertEqual(self.take_files(), {"1-a.txt": b"hello!"})
 
     def test_nothing_is_kept_of_a_form_over_a_limit(self):
         for limits, printed, message in [
@@ -426,6 +476,14 @@ class SaveUpload(unittest.TestCase):
         done = self.save(body, limits=f"--max-file {8 << 20}")
         self.assertEqual(done, (1, "", "save_upload: a file is too large\n"))
         self.assertEqual(self.files(), {})
+
+
+class Arguments(CallerTest):
+    """How its arguments are read."""
+
+    def test_bad_arguments(self):
+        for arguments in [[], [self.folder], [self.top / "missing", CONTENT_TYPE]]:
+            self.assertEqual(finish(launch(arguments), CLOSING)[:2], (2, ""))
 
     def test_bad_limits(self):
         for limits in [
