@@ -352,6 +352,13 @@ class Refusals(CallerTest):
 class SystemFailures(CallerTest):
     """Reads and writes that fail."""
 
+    def test_a_file_that_cannot_be_made_is_skipped(self):
+        # The three standard streams and the folder take all four.
+        body = file(b"a", b"hello") + part(b"name=t", b"hello") + CLOSING
+        done = self.save(body, preexec_fn=lambda: limit_descriptors(4))
+        self.assertEqual(done, (1, "t = hello\n", "save_upload: 1-a: Too many open files\n"))
+        self.assertEqual(self.files(), {})
+
     def test_a_file_whose_final_name_is_taken_is_reported_and_replaces_nothing(self):
         (self.folder / "1-a").write_bytes(b"old")
         body = file(b"a", b"one") + file(b"b", b"two") + CLOSING
@@ -366,6 +373,12 @@ class SystemFailures(CallerTest):
                 done = self.save(body, preexec_fn=lambda: limit_file_size(size - 1))
                 self.assertEqual(done, (1, "saved 2-b\n", "save_upload: 1-a: File too large\n"))
                 self.assertEqual(self.take_files(), {"2-b": b"two"})
+
+    def test_output_that_cannot_be_written_is_reported_and_loses_no_file(self):
+        with open("/dev/full", "wb") as full:
+            done = self.save(file(b"a", b"hello") + CLOSING, stdout=full)
+        self.assertEqual(done, (1, "", "save_upload: standard output: No space left on device\n"))
+        self.assertEqual(self.files(), {"1-a": b"hello"})
 
     def test_a_read_that_fails_keeps_nothing(self):
         # With the writer still open, a pipe that doesn't block fails the read after the body.
@@ -467,6 +480,16 @@ class Limits(CallerTest):
                 self.assertEqual(done, (1, printed, f"save_upload: {message}\n"))
                 self.assertEqual(self.files(), {})
 
+    def test_a_file_with_no_name_is_only_too_large_for_a_limit_of_zero(self):
+        body = file(b"..", b"hello") + file(b"a", b"x") + CLOSING
+        done = self.save(body, limits="--max-file 1")
+        self.assertEqual(done, (1, "saved 1-a\n", "save_upload: a file has no usable name\n"))
+        self.assertEqual(self.take_files(), {"1-a": b"x"})
+
+        done = self.save(body, limits="--max-file 0")
+        self.assertEqual(done, (1, "", "save_upload: a file is too large\n"))
+        self.assertEqual(self.files(), {})
+
     def test_a_named_limit_is_split_at_the_last_equals_sign(self):
         done = self.save(part(b'name="a=b"', b"ok") + CLOSING, limits="--max-named a=b=1")
         self.assertEqual(done, (1, "a=b = o", "save_upload: a field is too large\n"))
@@ -484,6 +507,12 @@ class Arguments(CallerTest):
     def test_bad_arguments(self):
         for arguments in [[], [self.folder], [self.top / "missing", CONTENT_TYPE]]:
             self.assertEqual(finish(launch(arguments), CLOSING)[:2], (2, ""))
+
+    def test_the_folder_may_be_named_like_an_option(self):
+        self.folder = self.folder.rename(self.top / "--max-file")
+        run = launch(["--max-file", CONTENT_TYPE], cwd=self.top)
+        self.assertEqual(finish(run, file(b"a", b"hello") + CLOSING), (0, "saved 1-a\n", ""))
+        self.assertEqual(self.files(), {"1-a": b"hello"})
 
     def test_bad_limits(self):
         for limits in [
