@@ -10,7 +10,9 @@
 
 #include "upload.h"
 
-#include <errno.h>
+#include "options.h"
+#include "output.h"
+
 #include <fcntl.h>
 #include <inttypes.h>
 #include <stdio.h>
@@ -18,14 +20,10 @@
 #include <string.h>
 #include <strings.h>
 #include <sys/random.h>
-#include <sys/stat.h>
 #include <unistd.h>
 
 // How far the upload may get ahead of the disk.
 enum { max_unsynced_bytes = 8 << 20 };
-
-// Most disks take 255 bytes, and this leaves room for a number of 20 digits and a dash.
-enum { max_file_name_bytes = 234 };
 
 typedef struct {
   int folder;
@@ -35,31 +33,7 @@ typedef struct {
   char *file_name;     // The name that it will get in the folder.
   size_t whole_count;  // How many files are waiting for the form to be accepted.
   size_t file_count, unsynced_bytes;
-  bool has_failed;
 } Request;
-
-static bool is_same_file(int first, int second) {
-  struct stat a, b;
-  return !fstat(first, &a) && !fstat(second, &b) && a.st_dev == b.st_dev && a.st_ino == b.st_ino;
-}
-
-// Marks the run as failed, and returns the stream to say why on. In a log of both streams, a report
-// mustn't overtake the end of a field, which would then be a line that the client chose.
-static FILE *begin_report(Request *request) {
-  if (is_same_file(STDOUT_FILENO, STDERR_FILENO)) fflush(stdout);
-  request->has_failed = true;
-  return stderr;
-}
-
-static void report(Request *request, upload_Problem problem) {
-  upload_Str message = upload_describe(problem);
-  fprintf(begin_report(request), "save_upload: %.*s\n", (int)message.size, message.data);
-}
-
-static void report_errno(Request *request, const char *what) {
-  const char *reason = strerror(errno);
-  fprintf(begin_report(request), "save_upload: %s: %s\n", what, reason);
-}
 
 typedef struct { char text[64]; } WorkingName;
 
@@ -94,13 +68,13 @@ static void discard_file(Request *request) {
   remove_working_files(request, request->whole_count);
 }
 
-static upload_Reply give_up_on_part(Request *request, const char *reason) {
-  fprintf(begin_report(request), "save_upload: %s\n", reason);
+static upload_Reply give_up_on_part(const char *reason) {
+  report(reason);
   return upload_Reply_skip;
 }
 
 static upload_Reply give_up_on_file(Request *request) {
-  report_errno(request, request->file_name);
+  report_errno(request->file_name);
   discard_file(request);
   return upload_Reply_skip;
 }
@@ -119,27 +93,6 @@ static upload_Reply begin_file(Request *request, upload_Text name) {
   return upload_Reply_proceed;
 }
 
-// A space in a name could make its line begin as a `saved` line does.
-static bool needs_escape(uint8_t byte, bool is_name) {
-  return byte < 32 || byte == 127 || byte == '\\' || (is_name && byte == ' ');
-}
-
-// Prints what the client sent, so that it can't end its line or control a terminal.
-static void print_escaped(upload_Bytes bytes, bool is_name) {
-  const char *digits = "0123456789abcdef";
-  for (size_t at = 0; at < bytes.size; at++) {
-    uint8_t byte = bytes.data[at];
-    if (needs_escape(byte, is_name)) {
-      putchar_unlocked('\\');
-      putchar_unlocked('x');
-      putchar_unlocked(digits[byte / 16]);
-      putchar_unlocked(digits[byte % 16]);
-    } else {
-      putchar_unlocked(byte);
-    }
-  }
-}
-
 // Whether a part's content is itself made of parts, as when curl sends several files in one field.
 static bool is_nested(const upload_Part *part) {
   const char prefix[] = "multipart/";
@@ -149,27 +102,23 @@ static bool is_nested(const upload_Part *part) {
 
 static upload_Reply begin_part(Request *request, const upload_Part *part) {
   if (!part->is_file && is_nested(part)) {
-    return give_up_on_part(request, "a field has nested parts, which aren't saved");
+    return give_up_on_part("a field has nested parts, which aren't saved");
   }
 
   request->is_in_field = !part->is_file;
   if (part->file_name.is_some) return begin_file(request, part->file_name.value);
-  if (!part->is_file) {
-    print_escaped((upload_Bytes){part->name.data, part->name.size}, true);
-    fputs(" = ", stdout);
-  }
-
+  if (!part->is_file) print_field_name(part->name);
   return upload_Reply_proceed;
 }
 
 static upload_Reply write_content(Request *request, upload_Bytes bytes) {
   if (request->is_in_field) {
-    print_escaped(bytes, false);
+    print_field_content(bytes);
     return upload_Reply_proceed;
   }
 
   // A browser sends a file with no name if none was chosen, so it's only a loss if it has content.
-  if (!request->file) return give_up_on_part(request, "a file has no usable name");
+  if (!request->file) return give_up_on_part("a file has no usable name");
 
   if (fwrite(bytes.data, bytes.size, 1, request->file) != 1) return give_up_on_file(request);
   request->unsynced_bytes += bytes.size;
@@ -193,7 +142,7 @@ static upload_Reply end_part(Request *request) {
     request->whole_count++;
   }
 
-  if (request->is_in_field) putchar('\n');
+  if (request->is_in_field) print_field_end();
   return upload_Reply_proceed;
 }
 
@@ -231,11 +180,11 @@ static bool read_body(upload_Splitter *splitter, Request *request) {
     if (!push_chunk(splitter, request, (upload_Bytes){buffer, (size_t)size})) break;
   }
 
-  if (size < 0) report_errno(request, "standard input");
+  if (size < 0) report_errno("standard input");
 
   // This also repeats the problem of a push that failed.
   upload_NothingOrProblem finished = upload_Splitter_finish(splitter);
-  if (finished.kind == upload_NothingOrProblem_failed) report(request, finished.failed);
+  if (finished.kind == upload_NothingOrProblem_failed) report_problem(finished.failed);
   if (request->file) discard_file(request);
 
   // If a read failed, the rest of the body might have had the form refused.
@@ -264,75 +213,26 @@ static void save_file(Request *request, size_t index) {
   if (name && linkat(request->folder, content.text, request->folder, name, 0) == 0) {
     printf("saved %s\n", name);
   } else {
-    report_errno(request, name ? name : content.text);
+    report_errno(name ? name : content.text);
   }
 
   free(name);
 }
 
-// Accepts only decimal digits, up to INT64_MAX.
-static bool read_number(const char *text, int64_t *number) {
-  if (!*text || text[strspn(text, "0123456789")]) return false;
-  errno = 0;
-  *number = strtoll(text, NULL, 10);
-  return errno == 0;
-}
-
-// Adds one option to `limits`, whose list is `named`. Returns false if the option is bad. The
-// library finds a name that's listed twice.
-static bool read_option(const char *option, const char *value, upload_Limits *limits,
-                        upload_NamedLimit *named) {
-  if (!strcmp(option, "--max-named")) {
-    const char *equals = strrchr(value, '=');
-    if (!equals) return false;
-    upload_NamedLimit *entry = &named[limits->named.size++];
-    entry->name = (upload_Bytes){(const uint8_t *)value, (size_t)(equals - value)};
-    return read_number(equals + 1, &entry->max_bytes);
-  }
-
-  upload_IntOrNone *limit = NULL;
-  if (!strcmp(option, "--max-body")) limit = &limits->max_body_bytes;
-  if (!strcmp(option, "--max-parts")) limit = &limits->max_parts;
-  if (!strcmp(option, "--max-file")) limit = &limits->max_file_bytes;
-  if (!strcmp(option, "--max-field")) limit = &limits->max_field_bytes;
-  if (!limit || limit->is_some) return false;
-  limit->is_some = true;
-  return read_number(value, &limit->value);
-}
-
-static const char usage[] =
-  "usage: save_upload [--max-body N] [--max-parts N] [--max-file N] [--max-field N]\n"
-  "                   [--max-named NAME=N]... FOLDER CONTENT_TYPE < body\n"
-  "N is decimal digits, up to 2^63 - 1. No limit may be given twice.\n";
-
-int main(int argc, char **argv) {
-  upload_NamedLimit *named = calloc((size_t)argc, sizeof *named);
-  if (!named) abort();
-  upload_Limits limits = {.named = {named, 0}, .max_file_name_bytes = {true, max_file_name_bytes}};
-  int at = 1;
-  while (argc - at > 2 && read_option(argv[at], argv[at + 1], &limits, named)) at += 2;
-  if (argc - at != 2) {
-    fputs(usage, stderr);
-    free(named);
-    return 2;
-  }
-
-  const char *folder = argv[at], *type = argv[at + 1];
-  Request request = {.folder = open(folder, O_RDONLY | O_DIRECTORY)};
+// Returns the exit code.
+static int save_upload(const Options *options) {
+  Request request = {.folder = open(options->folder, O_RDONLY | O_DIRECTORY)};
   if (request.folder < 0) {
-    report_errno(&request, folder);
-    free(named);
+    report_errno(options->folder);
     return 2;
   }
 
   if (getentropy(&request.id, sizeof request.id) != 0) abort();
 
-  upload_Bytes content_type = {(const uint8_t *)type, strlen(type)};
-  upload_SplitterOrProblem made =
-    upload_Splitter_with_limits(content_type, upload_default_max_header_bytes, &limits);
-  free(named);
+  upload_SplitterOrProblem made = upload_Splitter_with_limits(
+    options->content_type, upload_default_max_header_bytes, &options->limits);
   if (made.kind == upload_SplitterOrProblem_failed) {
-    report(&request, made.failed);
+    report_problem(made.failed);
     return made.failed == upload_Problem_bad_limit ? 2 : 1;
   }
 
@@ -344,6 +244,15 @@ int main(int argc, char **argv) {
 
   upload_drop_Splitter(&made.ok);
   free(request.file_name);
-  if (fflush(stdout) != 0 || ferror(stdout)) report_errno(&request, "standard output");
-  return request.has_failed;
+  flush_output();
+  return has_reported;
+}
+
+int main(int argc, char **argv) {
+  Options options;
+  bool are_good = read_options(&options, argc, argv);
+  if (!are_good) fputs(usage, stderr);
+  int exit_code = are_good ? save_upload(&options) : 2;
+  free_options(&options);
+  return exit_code;
 }
