@@ -74,7 +74,6 @@ These are the ones that neither SPEC.md nor README.md gives.
   nothing is left, the file has no name.
 
 **The small caller**
-- It saves a file as `N-name`, and never replaces one.
 - It skips a file that has no name at its first content, and reports that. So an empty one isn't
   reported, and one with content is only too large for a limit of 0.
 - A nested field is skipped at its beginning, so it's reported even if it's empty, and is never too

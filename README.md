@@ -1,63 +1,112 @@
 # upload
 
-A library for C servers that splits a `multipart/form-data` upload into fields and files as it
-arrives. The server keeps the sockets and writes the files. It pushes each chunk of the body, and is
-called back with field names, cleaned file names and content. Content isn't copied or kept, apart
-from the few bytes at the end of a chunk that might be the start of a boundary.
+This is a library for web servers that are written in C. It splits a `multipart/form-data` upload
+into its fields and files as it arrives. Your server keeps the sockets and writes the files. It
+pushes each chunk of the body, and the library calls it back with field names, cleaned file names
+and content. Content isn't copied or kept, apart from the few bytes at the end of a chunk that might
+be the start of a boundary.
 
-## Build it and try it
+The library is written in Stet, and its main rules are [proved](#whats-proved). The rest is
+[only tested](#whats-only-tested).
+
+## Call it from C
+This whole program, [hosts/c/example.c](hosts/c/example.c), splits a form that comes in four chunks.
+```c
+#include "upload.h"
+
+#include <stdio.h>
+#include <string.h>
+
+// A server would get these from a request. A chunk may end anywhere.
+static const char *content_type = "multipart/form-data; boundary=xyz";
+static const char *chunks[] = {
+  "--xyz\r\nContent-Disposition: form-data; name=\"title\"\r\n\r\nHoli",
+  "day\r\n--xyz\r\nContent-Disposition: form-data; name=\"diary\"; ",
+  "filename=\"../../notes.txt\"\r\n\r\nSunny.\r\n--x",
+  "yz--\r\n",
+};
+
+static upload_Bytes bytes_of(const char *text) {
+  return (upload_Bytes){(const uint8_t *)text, strlen(text)};
+}
+
+static upload_Reply on_event(void *context, const upload_Event *event) {
+  FILE *out = context;
+  if (event->kind == upload_Event_part_begin) {
+    const upload_Part *part = &event->part_begin;
+    fwrite(part->name.data, 1, part->name.size, out);
+    if (part->file_name.is_some) {
+      fprintf(out, " (%.*s)", (int)part->file_name.value.size, part->file_name.value.data);
+    }
+    fputs(": ", out);
+  } else if (event->kind == upload_Event_content) {
+    fwrite(event->content.data, 1, event->content.size, out);
+  } else if (event->kind == upload_Event_part_end) {
+    fputs("\n", out);
+  }
+  return upload_Reply_proceed;
+}
+
+static int refuse(upload_Problem problem) {
+  upload_Str message = upload_describe(problem);
+  fprintf(stderr, "Refused: %.*s\n", (int)message.size, message.data);
+  return 1;
+}
+
+int main(void) {
+  upload_SplitterOrProblem made =
+    upload_Splitter_new(bytes_of(content_type), upload_default_max_header_bytes);
+  if (made.kind == upload_SplitterOrProblem_failed) return refuse(made.failed);
+
+  for (size_t i = 0; i < sizeof chunks / sizeof *chunks; i++) {
+    upload_ProgressOrProblem pushed =
+      upload_Splitter_push(&made.ok, bytes_of(chunks[i]), on_event, stdout);
+    if (pushed.kind == upload_ProgressOrProblem_failed) break;  // `finish` repeats the problem.
+  }
+
+  upload_NothingOrProblem finished = upload_Splitter_finish(&made.ok);
+  upload_drop_Splitter(&made.ok);
+  if (finished.kind == upload_NothingOrProblem_failed) return refuse(finished.failed);
+  puts("The form is accepted.");
+}
+```
+Build the library and run the program from the top of the project. The first command also checks the
+proofs, so it takes about a minute the first time.
 ```sh
 stet release upload.stet --lib c -o out
-cc -O2 -iquote out hosts/c/save_upload.c out/upload_rt.c out/libupload.a -pthread -o out/save_upload
-
-mkdir -p tmp/uploads
-printf '%s\r\n' '--xyz' 'Content-Disposition: form-data; name="title"' '' 'Holiday' \
-  '--xyz' 'Content-Disposition: form-data; name="f"; filename="../../notes.txt"' '' 'Sunny.' \
-  '--xyz--' | out/save_upload tmp/uploads 'multipart/form-data; boundary=xyz'
+cc -O2 -iquote out hosts/c/example.c out/upload_rt.c out/libupload.a -pthread -o out/example
+out/example
 ```
-That prints `title = Holiday` and `saved 1-notes.txt`.
+It prints the field, and then the file, whose name has lost its directory.
+```text
+title: Holiday
+diary (notes.txt): Sunny.
+The form is accepted.
+```
+[The small caller](#the-small-caller) is a longer example, which sets limits, saves files, skips
+parts and pauses for its disk.
 
-A field takes one line, `NAME = VALUE`. In both name and value, each byte below 32, the byte 127 and
-the backslash are printed as `\x` and two lower-case hex digits. So is a space in the name. All
-other bytes are printed as they are.
+### The calls
+The build writes out/upload.h, which documents each type and function.
 
-This small caller gives a file its `N-name` only once the whole form is accepted. Until then it
-keeps working files in the same folder, whose names begin with `.partial.`. A kill may leave some.
-They don't hinder a later run, and you can delete them when no run is using the folder. The folder's
-file system has to have hard links. Each file is synced to disk before it's named, which took about
-a millisecond for a small one.
-
-It skips a field whose type begins with `multipart/`, in any letter case, since that may hold files.
-It prints nothing for that field, reports it as `nested` on standard error, handles the rest of the
-form as usual, and exits with 1. A file of such a type is saved.
-
-Before its folder it takes, in any order, `--max-body N`, `--max-parts N`, `--max-file N`,
-`--max-field N`, and any number of `--max-named NAME=N`, split at the last `=`. N is decimal digits,
-up to 2^63 - 1. They set the limits that are [described below](#set-limits). It always shortens a
-file name to 234 bytes, which leaves room in 255 for any number in front.
-
-## Call it
-Start from [hosts/c/save_upload.c](hosts/c/save_upload.c), which saves files, skips parts and pauses
-for its disk. The build writes out/upload.h, which documents each type and function.
-
-| Call | When |
+| Call | What it does |
 |-|-|
-| `upload_Splitter_new(content_type, max_header_bytes)` | Once for each request. `upload_default_max_header_bytes` is 16 KiB for each part. |
-| `upload_Splitter_with_limits(content_type, max_header_bytes, &limits)` | In place of `new`, to [set limits](#set-limits). |
-| `upload_Splitter_push(&splitter, chunk, on_event, context)` | For each chunk, of any size. |
-| `upload_Splitter_skip_part(&splitter)` | To drop the current part between pushes, as in a pause. |
-| `upload_Splitter_finish(&splitter)` | After the last chunk. It fails with `upload_Problem_incomplete` if there was no closing boundary. |
-| `upload_drop_Splitter(&splitter)` | To free it, at any point between calls. |
-| `upload_describe(problem)` | For a problem's message. A problem keeps its number in later versions. |
+| `upload_Splitter_new(content_type, max_header_bytes)` | It makes a splitter for one request. `upload_default_max_header_bytes` allows each part 16 KiB of headers. |
+| `upload_Splitter_with_limits(content_type, max_header_bytes, &limits)` | It does the same, and [sets limits](#set-limits). |
+| `upload_Splitter_push(&splitter, chunk, on_event, context)` | It reads the next chunk, which may be of any size. |
+| `upload_Splitter_skip_part(&splitter)` | It drops the current part. Call it between pushes, as in a pause. |
+| `upload_Splitter_finish(&splitter)` | It accepts or refuses the form after the last chunk. It fails with `upload_Problem_incomplete` if there was no closing boundary. |
+| `upload_drop_Splitter(&splitter)` | It frees the splitter, at any point between calls. |
+| `upload_describe(problem)` | It returns a problem's message. A problem keeps its number in later versions. |
 
 For each part, `on_event` gets `part_begin`, any number of `content` events, and `part_end`. It
 answers with one of these:
-- `upload_Reply_proceed`.
-- `upload_Reply_skip`: nothing more of this part is delivered, not even its `part_end`.
-- `upload_Reply_pause`: `push` returns now, and says how many bytes it `used`. Keep the rest of the
+- `upload_Reply_proceed` carries on.
+- `upload_Reply_skip` drops the rest of this part, and even its `part_end`.
+- `upload_Reply_pause` has `push` return now, and say how many bytes it `used`. Keep the rest of the
   chunk, and push it when you're ready. The event that you answered isn't repeated.
 
-What the server has to do:
+### What the server has to do
 - Copy whatever it needs from an event before the callback returns. Strings have a size, and no
   zero byte after them.
 - Discard a part that has no `part_end`, and keep the others only if `finish` succeeds.
@@ -238,3 +287,42 @@ and the problem that's given to `describe`. A bad one aborts the process, outsid
   at 200 to 550 MB/s in 64 KiB chunks, and at about 60 in 1-byte ones, whatever the boundary's size.
   Before its body, a request with no `named` limits holds less than 16 KiB, however long its
   Content-Type is.
+
+## The small caller
+[hosts/c/save_upload.c](hosts/c/save_upload.c) stands in for a web server. It reads a form's body
+from standard input, prints the fields, and saves the files in a folder.
+```sh
+stet release upload.stet --lib c -o out
+cc -O2 -iquote out hosts/c/save_upload.c out/upload_rt.c out/libupload.a -pthread -o out/save_upload
+
+mkdir -p tmp/uploads
+printf '%s\r\n' '--xyz' 'Content-Disposition: form-data; name="title"' '' 'Holiday' \
+  '--xyz' 'Content-Disposition: form-data; name="f"; filename="../../notes.txt"' '' 'Sunny.' \
+  '--xyz--' | out/save_upload tmp/uploads 'multipart/form-data; boundary=xyz'
+```
+The first run prints this.
+```text
+title = Holiday
+saved 1-notes.txt
+```
+It numbers files from 1 in each run and never replaces one, so running this example twice fails with
+`File exists`. Empty the folder first.
+
+**Options.** Before its folder it takes, in any order, `--max-body N`, `--max-parts N`,
+`--max-file N`, `--max-field N`, and any number of `--max-named NAME=N`, split at the last `=`. N is
+decimal digits, up to 2^63 - 1. They set the limits that are [described above](#set-limits). It
+always shortens a file name to 234 bytes, which leaves room in 255 for any number in front.
+
+**Files.** A file gets its `N-name` only once the whole form is accepted. Until then the caller
+keeps working files in the same folder, whose names begin with `.partial.`. A kill may leave some.
+They don't hinder a later run, and you can delete them when no run is using the folder. The folder's
+file system has to have hard links. Each file is synced to disk before it's named, which took about
+a millisecond for a small one. The folder isn't synced, so a power cut could lose a saved file.
+
+**Fields.** A field takes one line, `NAME = VALUE`. In both name and value, each byte below 32, the
+byte 127 and the backslash are printed as `\x` and two lower-case hex digits. So is a space in the
+name. All other bytes are printed as they are.
+
+The caller skips a field whose type begins with `multipart/`, in any letter case, since that may
+hold files. It prints nothing for that field, reports it as `nested` on standard error, handles the
+rest of the form as usual, and exits with 1. A file of such a type is saved.

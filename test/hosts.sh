@@ -16,7 +16,7 @@ compile() {
 }
 
 compile save_upload
-SAVE_UPLOAD=dist/test/save_upload python3 -B -m unittest discover -s hosts/c
+LIBRARY=dist/test SAVE_UPLOAD=dist/test/save_upload python3 -B -m unittest discover -s hosts/c
 
 compile test_library -fsanitize=address,undefined -fno-sanitize-recover=all
 dist/test/test_library
