@@ -34,8 +34,8 @@ These are the ones that neither SPEC.md nor README.md gives.
 
 **Boundaries**
 - A boundary string can't be empty or have a CR or LF.
-- Lines end in CR LF. A boundary may have spaces or tabs after it, and may come straight after a
-  part's blank line.
+- Lines end in CR LF. Inside a part, a boundary after a lone LF is content.
+- A boundary may have spaces or tabs after it, and may come straight after a part's blank line.
 - `--BOUNDARYx` inside a part is content. A line that goes on from the boundary with a blank or with
   `--`, and then with other text, is refused with `bad_boundary_line`.
 - A first boundary is damaged if it's in the middle of a line, or if the bytes after it would make
@@ -66,8 +66,8 @@ These are the ones that neither SPEC.md nor README.md gives.
   still obeyed. Bytes that are pushed again after a pause count once.
 
 **File names**
-- A part is a file if it has a `filename` of any kind. A `filename*` in UTF-8 wins over a plain one,
-  and any other is passed over.
+- A part is a file if it has a `filename` of any kind. A `filename*` that isn't in UTF-8 is passed
+  over.
 - Only what follows the last `/` or `\` is kept. Colons, control characters, Unicode's line and
   paragraph separators, marks that change the direction of text and a few private-use characters
   become `_`, and bytes that aren't UTF-8 become U+FFFD. Dots and spaces at the end are dropped. If

@@ -95,21 +95,23 @@ The build writes out/upload.h, which documents each type and function.
 | `upload_Splitter_with_limits(content_type, max_header_bytes, &limits)` | It does the same, and [sets limits](#set-limits). |
 | `upload_Splitter_push(&splitter, chunk, on_event, context)` | It reads the next chunk, which may be of any size. |
 | `upload_Splitter_skip_part(&splitter)` | It drops the current part. Call it between pushes, as in a pause. |
-| `upload_Splitter_finish(&splitter)` | It accepts or refuses the form after the last chunk. It fails with `upload_Problem_incomplete` if there was no closing boundary. |
+| `upload_Splitter_finish(&splitter)` | It accepts or refuses the form after the last chunk. It fails with `upload_Problem_incomplete` if there was no closing boundary, and more pushes would then carry on with the form. |
 | `upload_drop_Splitter(&splitter)` | It frees the splitter, at any point between calls. |
 | `upload_describe(problem)` | It returns a problem's message. A problem keeps its number in later versions. |
 
-For each part, `on_event` gets `part_begin`, any number of `content` events, and `part_end`. It
-answers with one of these:
+For each part, `on_event` gets `part_begin`, any number of `content` events, and `part_end`. No
+`content` event is empty. The callback answers each event with one of these:
 - `upload_Reply_proceed` carries on.
 - `upload_Reply_skip` drops the rest of this part, and even its `part_end`.
 - `upload_Reply_pause` has `push` return now, and say how many bytes it `used`. Keep the rest of the
-  chunk, and push it when you're ready. The event that you answered isn't repeated.
+  chunk, and push it when you're ready. The event that you answered isn't repeated. Without a pause,
+  a push that succeeds uses the whole chunk.
 
 ### What the server has to do
 - Copy whatever it needs from an event before the callback returns. Strings have a size, and no
   zero byte after them.
-- Discard a part that has no `part_end`, and keep the others only if `finish` succeeds.
+- Discard a part that has no `part_end`, and keep the others only if `finish` succeeds. Call that
+  once `push` has used the whole body, or it may accept a form that the rest would have had refused.
 - Treat a file name as a suggestion. It has no directory, but it may be already taken, or special,
   as `.htaccess` and Windows' `NUL` are. It may be very long, unless you
   [limit it](#shorten-file-names). A file may have content and no usable name.
@@ -123,6 +125,7 @@ Running out of memory aborts the process, unless the call is inside `upload_TRY`
 [NOTES.md](NOTES.md) says which bodies are refused, and how names are cleaned.
 
 ## Set limits
+To limit an upload, make its splitter with `with_limits`. This example sets every kind of limit.
 ```c
 upload_NamedLimit named[] = {
   {.name = {(const uint8_t *)"avatar", 6}, .max_bytes = 2000000},
@@ -178,9 +181,10 @@ follows, if that's at most 16 bytes and the dot isn't the first character.
 | `my notes` | 3 | `my` |
 | `..notes` | 2 | A file with no name, since nothing is left. |
 
-A cut never gives a file a new extension, but two long names may become the same.
+A cut never gives a file a new extension, but two long names may become the same. Only the last
+extension is protected: with a limit of 13, `shell.phpx.jpg` becomes `shell.php.jpg`.
 
-## Other limits
+## What may surprise you
 - A boundary string may have up to 256 bytes, counted after its quotes and escapes are taken off.
   The standard allows 70. With a longer one, `new` and `with_limits` fail at once with
   `upload_Problem_bad_content_type`, though a bad limit is reported first.
@@ -189,64 +193,54 @@ A cut never gives a file a new extension, but two long names may become the same
   `upload_Problem_encoded_part`, in place of its `part_begin`. Any other problem in that part's
   headers wins over it, and it wins over `too_many_parts`. Other values are ignored.
 - The first place where a body has `--` and its boundary string must be its first boundary, or the
-  form is refused with `upload_Problem_damaged_first_boundary`. That keeps a byte order mark or a
-  lone LF from losing the first part. It also refuses a valid body whose opening text quotes its own
-  boundary.
+  form is refused with `upload_Problem_damaged_first_boundary` and no events, by the push that makes
+  that certain. This keeps a byte order mark or a lone LF from losing the first part. It also
+  refuses a valid body whose opening text quotes its own boundary.
 - A lone CR or LF after the closing `--` closes the form. So a file that has such a line is cut
   there, later parts are ignored, and the form is accepted.
 - A line `--BOUNDARY--text` ends the part before the form is refused, so a `part_end` is final only
   once `finish` succeeds.
+- A part that's named only by `name*`, as in `name*=utf-8''caf%C3%A9`, has the form refused with
+  `upload_Problem_bad_disposition`.
+- A `filename*` in UTF-8 hides the plain `filename`, even when it's empty. A filter in front of your
+  server may have read only the plain one, so check the name that you're given.
 - `\\` in a quoted name is one backslash, as Go means it. A browser means two.
 - `max_header_bytes` has to be from 0 to 2^56. Any other value, such as `INT64_MAX`, aborts the
   process, outside `upload_TRY`.
 
 ## What's proved
-[parse/body.stet](parse/body.stet) says what a whole body means, and [receipt.stet](receipt.stet)
-says which event or refusal is due. These hold for every body, with any limits, chunks, pauses and
-skips, so long as the server pushes the body in order and resumes with the bytes that weren't `used`:
-- Parts begin in order, and none is left out, up to the first problem. Each is described from its
-  own headers.
-- A file name that fits its limit is as it would be with none, and a longer one is shortened exactly
-  as [described above](#shorten-file-names). That changes nothing else in the part, and never
-  refuses a form.
-- A shortened name either ends in the extension that it had, or has no dot at all.
-- A part's content reaches the callback byte for byte, and no `content` event is empty. A file
-  stays whole however much of a boundary it has, if none of its lines begins with all of one.
-- `part_end` comes only at the part's boundary, and after all of its content. So a part that's cut
-  off never ends.
-- When `push` returns, it has delivered every event for the bytes that it used, apart from content
-  that might still be a boundary or is beyond its part's limit.
-- Nothing more of a skipped part is delivered, and the other parts arrive as they would have. No
-  part is skipped unless the server asks.
-- The server is never given more parts than it allowed, more of a part than its limit, or anything
-  from beyond the body's limit.
-- A form is only refused for a limit that it really exceeds, and a skipped part is never too large.
-- A part that's too large delivers exactly its limit, and the problem says whether it's a file or a
-  field. Only a pause puts off its refusal.
-- Once `push` has used the whole body, `finish` accepts a good form and refuses a bad one. Called
-  sooner, it may accept a form that the remaining bytes would have had refused.
-- Any refusal that isn't for a limit names the body's first problem.
+[parse/body.stet](parse/body.stet) says what a whole body means. These rules are proved for every
+body, with any limits, chunks, pauses and skips, so long as the server pushes the body in order and
+resumes with the bytes that weren't `used`.
+- Parts begin in order, and none is left out, up to the first problem. Content arrives byte for
+  byte. A file stays whole however much of a boundary it has, if none of its lines begins with all
+  of one. A part only ends at its boundary, and after all of its content.
+- A push delivers every event for the bytes that it used, apart from content that might still be a
+  boundary or is beyond its part's limit.
+- A part is only skipped if the server asks. Nothing more of it is delivered, and the other parts
+  arrive as they would have.
+- The server is never given more than its limits allow, and a form is only refused for a limit that
+  it really exceeds. A part that's too large delivers exactly its limit first.
+- A file name is shortened exactly as [described above](#shorten-file-names), so it never gains an
+  extension. Nothing else in its part changes.
+- Once `push` has used the whole body, `finish` accepts a good form and refuses a bad one. A refusal
+  that isn't for a limit names the body's first problem.
 - A body with no closing boundary is never accepted. A good form that's cut off before that, within
   the limits, is reported as incomplete.
-- If the first place that has `--` and the boundary string isn't a good boundary, the form gives no
-  events, and is refused by the push that makes that certain. Any other opening text is ignored.
+- A damaged first boundary has the form refused, and any other opening text is ignored.
 
-These hold whatever the server pushes:
-- A file name that the server is given is never longer than its limit. It's never empty, never ends
-  in a dot or a space, as `.` and `..` do, and has no slash, backslash, colon or zero byte.
-- After the callback asks for a pause, that push makes no more calls, and reports the pause. A push
-  that succeeds without a pause reports that it used the whole chunk.
-- Once a `push` fails, nothing more is delivered, and every later `push` and `finish` fails in the
-  same way. An `incomplete` from `finish` isn't final: more pushes would carry on with the form.
-- No body makes the library panic or loop forever. How long a push takes is only tested.
-- No splitter has a boundary string of more than 256 bytes. It holds back at most five bytes more
-  than the length of that string, and never gathers more than `max_header_bytes` of a part's
-  headers.
-- No call changes a splitter's limits.
+These are proved whatever the server pushes.
+- A file name that the server is given fits its limit and isn't empty. It has no slash, backslash,
+  colon or zero byte, and never ends in a dot or a space.
+- A pause stops the events at once, and is reported. Once a `push` fails, nothing more is delivered,
+  and every later `push` and `finish` fails in the same way.
+- No body makes the library panic or loop forever. A splitter holds back at most five bytes more
+  than its boundary string, which has at most 256, and gathers at most `max_header_bytes` of a
+  part's headers.
 - `with_limits` refuses a negative limit or a name that's listed twice, and accepts any other
-  limits. `new` sets none.
+  limits. No later call changes them.
 
-Where the proofs stop:
+The proofs stop at these points.
 - They go by the boundaries that the body really has, so they don't catch all damage. A part is
   ignored if the form's first boundary has lost a byte. It becomes content of the part before it if
   a later boundary has, or has a lone LF in place of CR LF. Such a form can still be accepted.
@@ -256,37 +250,36 @@ Where the proofs stop:
 - They follow each event as far as one small function, `deliver`. It's only tested that this calls
   the callback once and returns its reply unchanged, and that nothing else calls the callback.
   Every rule above about events, pauses and skips depends on that.
-- They're about the Stet source, and assume that memory doesn't run out and that the server does
-  its part, as listed above.
+- They're about the Stet source, and assume that memory doesn't run out and that the server
+  [does its part](#what-the-server-has-to-do). Three things that C passes in are checked at run
+  time: `max_header_bytes`, the callback's reply, and the problem that's given to `describe`. One
+  that's out of range aborts the process, outside `upload_TRY`.
 
-`stet prove --list-claims` lists the claims. So does a release's upload.h, for the exports. A plain
-`stet build` proves nothing, so its header calls them all "not proved".
-
-## What's checked at run time
-That the numbers and cases that C passes in are in range: `max_header_bytes`, the callback's reply,
-and the problem that's given to `describe`. A bad one aborts the process, outside `upload_TRY`.
+`stet prove --list-claims` lists all the claims, and a release's upload.h has those of the exports.
+A plain `stet build` proves nothing, so its header calls them all "not proved".
 
 ## What's only tested
-- Reading the boundary, the names and the types from headers, and which headers are refused. The
-  tests have generated headers (tests/part_headers.tests), and forms that curl, Go and Node sent.
-  That includes finding the header that marks a part as encoded.
-- That a good file name is kept, and which characters are replaced.
-- That a real callback gets what the proofs say. Generated forms, whole, cut and damaged, are
-  compared with what was sent, and with a plain version (tests/model.tests).
-- That the first problem is the one reported, whatever the chunks and pauses, when a body breaks a
-  limit and has another problem too. The plain version checks that. Such bodies are also sent with
-  and without a limit on file names, to check that it doesn't change which problem wins.
-- The C interface and the small caller, which test/hosts.sh builds and runs. It needs cc with its
-  sanitizers, and python3. The caller is sent whole, cut and damaged forms, is killed as it waits
-  for more, and shares its folder with other runs. Generated forms check that it reports each nested
-  field, and that no client can forge a `saved` line. No test cuts the power.
-- Speed and memory. A 5 GiB file and a set of hostile bodies add less than 4 MiB to the process. On
-  one core, with its input in cache, it read about 30 GB/s of a file in 64 KiB chunks, 1.5 million
-  small fields a second, and 450 MB/s of content that's all near-boundaries. In 1-byte chunks, a
-  256-byte boundary is about as fast as a usual one. It read opening text that's all near-boundaries
-  at 200 to 550 MB/s in 64 KiB chunks, and at about 60 in 1-byte ones, whatever the boundary's size.
-  Before its body, a request with no `named` limits holds less than 16 KiB, however long its
-  Content-Type is.
+- Reading headers is tested with generated ones (tests/part_headers.tests), and with forms that
+  curl, Go and Node sent. That includes finding the header that marks a part as encoded.
+- Tests check that a good file name is kept, and which characters are replaced.
+- Generated forms, whole, cut and damaged, check that a real callback gets what the proofs say. What
+  arrives is compared with what was sent, and with a plain version (tests/plain.tests).
+- The same forms check which problem wins when a body breaks a limit and has another problem too,
+  and that chunks, pauses and a limit on file names don't change that.
+- test/hosts.sh builds and runs the C interface, the examples on this page and the small caller.
+  The caller is sent whole, cut, damaged and generated forms, is killed as it waits for more, and
+  shares its folder with other runs. No test cuts the power.
+- Speed and memory are measured. A 5 GiB file and a set of hostile bodies add less than 4 MiB to the
+  process. Before its body, a request with no `named` limits holds less than 16 KiB, however long
+  its Content-Type is.
+
+On one core, with its input in cache, the library read about 30 GB/s of a file in 64 KiB chunks, 1.5
+million small fields a second, and 450 MB/s of content that's all near-boundaries. In 1-byte chunks,
+a 256-byte boundary is about as fast as a usual one. It read opening text that's all near-boundaries
+at 200 to 550 MB/s in 64 KiB chunks, and at about 60 in 1-byte ones, whatever the boundary's size.
+
+To check all of this, run `stet prove --thorough` and then `stet test --thorough --scripts`. The
+second needs python3, and cc with its sanitizers.
 
 ## The small caller
 [hosts/c/save_upload.c](hosts/c/save_upload.c) stands in for a web server. It reads a form's body
